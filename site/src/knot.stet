@@ -59,6 +59,17 @@ pub fn Knot.from_wraps(wraps: [Region]) -> Knot? {
 // The wraps as letters, such as "LRC".
 pub fn Knot.code(self) -> Text { @wraps.map(region => region.letter).join("") }
 
+pub fn Knot.from_code(code: Str) -> Knot? { Knot.from_wraps(try parse_wraps(code)) }
+
+pub fn parse_wraps(code: Str) -> List<Region>? {
+  var wraps = List<Region>()
+  for letter in code.chars {
+    wraps.push(try Region.all.first_where(region => region.letter == "{letter}"))
+  }
+
+  wraps
+}
+
 // The centimeters that have been wrapped in one region.
 pub fn cloth_in(wraps: [Region], region: Region) -> Int {
   claim result >= 0
