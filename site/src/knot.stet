@@ -1,4 +1,5 @@
 // What a knot is, how much cloth it takes, and how symmetrical it is.
+import json { Json }
 
 // The sides are as the player sees them.
 pub table Region | label: Str | letter: Str {
@@ -48,6 +49,8 @@ pub fn can_hold_tuck(wraps: [Region]) -> Bool {
 // A finished knot is nothing but its wraps, so two with the same wraps are equal.
 pub type Knot { pub readonly wraps: List<Region> }
   claim has_no_repeat(@wraps) and can_hold_tuck(@wraps)
+
+pub Knot is Json
 
 pub fn Knot.from_wraps(wraps: [Region]) -> Knot? {
   claim (result is not none) == (has_no_repeat(wraps) and can_hold_tuck(wraps))

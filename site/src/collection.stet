@@ -1,0 +1,24 @@
+// The knots that have been discovered, in the order that they were.
+import json { Json }
+import ./knot { Knot }
+
+pub type Collection { pub readonly knots: List<Knot> }
+  // Identical wrap sequences count as one discovery.
+  // allow(slow-guard): there are only 254 knots to find.
+  claim every later in 0..@knots.size {
+    every earlier in 0..later { @knots[earlier].wraps != @knots[later].wraps }
+  }
+
+pub Collection is Json
+
+pub fn Collection.new() -> Collection { Collection { knots: [] } }
+
+// Returns whether the knot is a discovery.
+pub fn Collection.add(edit self, knot: Knot) -> Bool {
+  claim result == every known in old @knots { known.wraps != knot.wraps }
+  claim if result { @knots == old @knots + [knot] } else { identical(self, old self) }
+
+  if @knots.has(knot) { return false }
+  @knots.push(knot)
+  true
+}
