@@ -1,3 +1,5 @@
+import ./attempt { Attempt, Move }
+import ./career { Occasion }
 import ./collection { Collection }
 import ./knot { Knot, Region, parse_wraps }
 
@@ -12,4 +14,20 @@ pub fn collection_of(codes: Str) -> Collection {
   var collection = Collection()
   for code in codes.words() { _ = collection.add(knot_of(code)) }
   collection
+}
+
+pub fn tap(edit attempt: Attempt) -> Move? {
+  attempt.press()
+  attempt.release()
+}
+
+// Waits for the swing to reach each region in turn, and wraps there.
+pub fn attempt_after(code: Str, occasion: Occasion = :interview) -> Attempt {
+  var attempt = Attempt(occasion)
+  for region in wraps_of(code) {
+    while attempt.aim() != region { _ = attempt.advance(0.05) }
+    expect tap(edit attempt) == :wrapped(region)
+  }
+
+  attempt
 }

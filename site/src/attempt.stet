@@ -1,0 +1,115 @@
+// One try at a knot. This turns presses and passing time into wraps and tucks.
+import ./career { Occasion }
+import ./knot { Knot, Region }
+import ./swing
+import ./tie { Tie }
+
+pub const stirs_to_wake = 3
+const long_press_seconds = 0.55
+
+// After each move the swing rests for this long, while the move is acted out.
+const rest_seconds = 0.4
+
+pub type Move = wrapped(Region) | repeated(Region) | too_short | slipped | tucked(Knot)
+pub type Ending = tied(Knot) | out_of_cloth | woken
+
+// A press that begins during a rest may become a tuck, but never wraps. That way a double click
+// isn't punished as a repeat.
+type Press { seconds: F64 = 0.0, may_wrap: Bool }
+
+pub type Attempt {
+  pub readonly occasion: Occasion,
+  pub readonly tie: Tie,
+  pub readonly stirs: Int = 0,
+  pub readonly last_move: Move? = none,
+  cycle: F64 = 0.0,
+  rest_left: F64 = 0.0,
+  held: Press? = none,
+}
+  claim @tie.length == @occasion.length
+  // The knot that's awarded is the one that was wrapped.
+  claim if @last_move is some(:tucked(knot)) { knot.wraps == @tie.wraps }
+
+pub fn Attempt.new(occasion: Occasion) -> Attempt {
+  Attempt { occasion, tie: Tie(occasion.length) }
+}
+
+pub fn Attempt.ending(self) -> Ending? {
+  if @last_move is some(:tucked(knot)) { return :tied(knot) }
+  if @stirs >= stirs_to_wake { return :woken }
+  if not @tie.can_wrap() and @tie.tuck() is none { return :out_of_cloth }
+  none
+}
+
+pub fn Attempt.angle(self) -> F64 { swing.angle_at(@cycle) }
+
+pub fn Attempt.aim(self) -> Region { swing.region_at(@angle()) }
+
+// How near the press is to being a long one, from 0 to 1.
+pub fn Attempt.press_progress(self) -> F64 { (@held?.seconds else 0.0) / long_press_seconds }
+
+// How much of the last move has been acted out, from 0 to 1.
+pub fn Attempt.move_progress(self) -> F64 { 1.0 - @rest_left / rest_seconds }
+
+// The swing stops for as long as a press lasts, so a wrap goes where the press began.
+pub fn Attempt.press(edit self) {
+  if @held is none { @held = Press { may_wrap: @rest_left == 0.0 } }
+}
+
+pub fn Attempt.cancel_press(edit self) { @held = none }
+
+pub fn Attempt.release(edit self) -> Move? {
+  claim if old @ending() is not none { result is none }
+  claim if result is some(:wrapped(region)) {
+    @tie.wraps == old @tie.wraps + [region]
+  } else {
+    identical(@tie, old @tie)
+  }
+
+  press = try @held.take()
+  if not press.may_wrap or @ending() is not none { return none }
+  region = @aim()
+  move: Move = match @tie.wrap(region) {
+    :wrapped => :wrapped(region)
+    :same_region => :repeated(region)
+    :too_short => :too_short
+  }
+
+  @record(move)
+  move
+}
+
+// Lets time pass, and tries the tuck if that makes the press a long one. `pace` scales the swing's
+// speed.
+pub fn Attempt.advance(edit self, seconds: F64, pace: F64 = 1.0) -> Move? {
+  claim if old @ending() is not none { result is none }
+  claim identical(@tie, old @tie)
+
+  is_resting = @rest_left > 0.0
+  @rest_left = max(0.0, @rest_left - seconds)
+  if @ending() is not none { return none }
+
+  if edit @held is some(press) {
+    press.seconds += seconds
+    if press.seconds >= long_press_seconds { return @try_tuck() }
+  } else if not is_resting {
+    @cycle = (@cycle + pace * seconds / swing.seconds_per_cycle(@occasion, @tie)).floor_mod(1.0)
+  }
+
+  none
+}
+
+fn Attempt.try_tuck(edit self) -> Move {
+  @held = none
+  move: Move = if @tie.tuck() is some(knot) { :tucked(knot) } else { :slipped }
+  @record(move)
+  move
+}
+
+fn Attempt.record(edit self, move: Move) {
+  proved require if move is :tucked(knot) { knot.wraps == @tie.wraps }
+
+  if move is :repeated(_) | :slipped { @stirs += 1 }
+  @last_move = move
+  @rest_left = rest_seconds
+}

@@ -1,0 +1,56 @@
+import ./helpers { attempt_after, knot_of, tap, wraps_of }
+
+fn hold(edit attempt: Attempt) -> Move? {
+  attempt.press()
+  move = attempt.advance(0.6)
+  expect attempt.release() is none
+  move
+}
+
+test "a wrap goes where the press began, however late it's let go" {
+  var attempt = Attempt(:interview)
+  attempt.press()
+  expect attempt.advance(0.5) is none
+  expect attempt.release() == :wrapped(:center)
+}
+
+test "a long press tucks, and nothing happens after that" {
+  var attempt = attempt_after("LRC")
+  expect hold(edit attempt) == :tucked(knot_of("LRC"))
+  expect hold(edit attempt) is none
+  expect tap(edit attempt) is none
+  expect attempt.ending() == :tied(knot_of("LRC"))
+}
+
+test "a repeat and a slipped tuck each stir the owner, and the third stir wakes him" {
+  var attempt = attempt_after("LR")
+  expect hold(edit attempt) == :slipped
+  _ = attempt.advance(0.4)
+  expect tap(edit attempt) == :repeated(:right)
+  expect attempt.tie.wraps == wraps_of("LR") and attempt.ending() is none
+  expect hold(edit attempt) == :slipped
+  expect attempt.ending() == :woken
+}
+
+test "the second half of a double click is ignored" {
+  var attempt = attempt_after("L")
+  expect tap(edit attempt) is none
+  expect attempt.stirs == 0
+}
+
+test "a canceled press neither wraps nor tucks" {
+  var attempt = Attempt(:interview)
+  attempt.press()
+  attempt.cancel_press()
+  expect attempt.advance(1.0) is none
+  expect attempt.release() is none
+}
+
+test "running out of cloth ends the try, unless a tuck would hold" {
+  expect attempt_after("LRCL").ending() == :out_of_cloth
+
+  var attempt = attempt_after("LRLC")
+  _ = attempt.advance(0.4)
+  expect tap(edit attempt) == :too_short
+  expect attempt.ending() is none and attempt.stirs == 0
+}

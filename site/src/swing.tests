@@ -1,0 +1,17 @@
+test "the end passes the center, the left, the center and the right" {
+  regions = [0.0, 0.25, 0.5, 0.75].map(cycle => region_at(angle_at(cycle)))
+  expect regions == [:center, :left, :center, :right]
+  for region in Region.all { expect region_at(middle_of(region)) == region }
+}
+
+test "each wrap quickens the swing, but the center always lasts a quarter of a second" {
+  occasion = Occasion.all[each(0..6)]
+  var tie = Tie(occasion.length)
+  while tie.can_wrap() {
+    before = seconds_per_cycle(occasion, tie)
+    expect tie.wrap(Region.all[tie.wraps.size % 3]) == :wrapped
+    expect seconds_per_cycle(occasion, tie) < before
+  }
+
+  expect region_at(angle_at(0.125 / seconds_per_cycle(occasion, tie))) == :center
+}
