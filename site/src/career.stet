@@ -70,3 +70,8 @@ pub fn last_won(collection: Collection) -> Occasion? {
 pub fn rank_of(collection: Collection) -> Text {
   last_won(collection)?.reward() else Occasion.interview.rank
 }
+
+pub fn first_with_room_for(wraps: Int) -> Occasion {
+  Occasion.all.first_where(occasion => occasion.most_wraps >= wraps)
+    else panic("no tie is that long")
+}
