@@ -1,18 +1,10 @@
-import ./catalog { Classic }
-import ./pictures/cloth { Weaves, cloth_for_size }
-import ./pictures/knot_picture { Portrait }
+import ./pictures/cloth { Weaves }
+import ./stage { Stage }
 
 view Page() {
-  <main class="flow">
+  <main class="dark">
     <Weaves/>
-    <h1>"The Ambitious Necktie"</h1>
-    <div class="row">
-      for classic in Classic.all {
-        <figure style.width="180px">
-          <Portrait knot={classic.knot()} cloth={cloth_for_size(classic.code.size)}/>
-          <figcaption>{classic.title}</figcaption>
-        </figure>
-      }
-    </div>
+    <header class="masthead"><h1>"The Ambitious Necktie"</h1></header>
+    <div class="table"><Stage/></div>
   </main>
 }
