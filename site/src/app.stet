@@ -1,10 +1,11 @@
+import ./game
 import ./pictures/cloth { Weaves }
-import ./stage { Stage }
+import ./stage { Stage, press_key }
 
 view Page() {
-  <main class="dark">
+  <main on.keydown={press_key(event)} on.keyup={game.release(:key(event.key))}>
     <Weaves/>
     <header class="masthead"><h1>"The Ambitious Necktie"</h1></header>
-    <div class="table"><Stage/></div>
+    <Stage/>
   </main>
 }

@@ -43,6 +43,8 @@ pub fn Attempt.ending(self) -> Ending? {
 
 pub fn Attempt.angle(self) -> F64 { swing.angle_at(@cycle) }
 
+pub fn Attempt.speed(self) -> F64 { swing.speed_at(@cycle) }
+
 pub fn Attempt.aim(self) -> Region { swing.region_at(@angle()) }
 
 // How near the press is to being a long one, from 0 to 1.

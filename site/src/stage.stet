@@ -1,9 +1,37 @@
+// The whole scene, which is also the game's one button.
+import ./game
+import ./pictures/necktie { Fan, Necktie }
 import ./pictures/room { Room }
-import ./pictures/sleeper { Sleeper }
+import ./pictures/sleeper { Sleeper, mood_of }
+
+// Space and Enter both press, unless they're meant for another control.
+pub fn press_key(event: KeyEvent) {
+  if not event.target_is_self or event.key is not " " | "Enter" { return }
+  event.prevent_default()
+  if not event.repeat { game.press(:key(event.key)) }
+}
 
 pub view Stage() {
-  <svg viewBox="-360 -270 720 680" role="img" aria-label="A man asleep in an armchair">
-    <Room/>
-    <Sleeper mood={:peaceful}/>
-  </svg>
+  <button
+    id="stage"
+    class="plain stage"
+    aria-label="Press to wrap, or hold to tuck"
+    autofocus
+    on.keydown={press_key(event)}
+    on.pointerdown={if event.button == 0 { game.press(:pointer(event.id)) }}
+    // With this handler, the button hears a release even outside its edges.
+    on.pointermove={}
+    on.pointerup={game.release(:pointer(event.id))}
+    on.pointercancel={game.cancel_press()}
+    on.contextmenu.prevent={}
+  >
+    <svg viewBox="-360 -270 720 660" aria-hidden="true">
+      <Room/>
+      <Sleeper mood={mood_of(game.attempt)}/>
+      if game.ending is none {
+        <Fan aim={game.attempt.aim()} barred={game.tie.wraps.last()}/>
+      }
+      <Necktie attempt={game.attempt}/>
+    </svg>
+  </button>
 }

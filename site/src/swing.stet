@@ -11,6 +11,9 @@ const widest_degrees = 47.0
 // `cycle` goes from 0 to 1 as the end swings from the center to the left, to the right and back.
 pub fn angle_at(cycle: F64) -> F64 { -widest_degrees * (cycle * tau).sin() }
 
+// From -1, at full speed to the left, to 1, at full speed to the right.
+pub fn speed_at(cycle: F64) -> F64 { -(cycle * tau).cos() }
+
 pub fn region_at(angle: F64) -> Region {
   if angle < -region_degrees / 2.0 { return :left }
   if angle > region_degrees / 2.0 { :right } else { :center }

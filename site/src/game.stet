@@ -1,0 +1,60 @@
+// The game's state, and the ways in which the player and the clock change it.
+import ./attempt { Attempt }
+
+// A hidden tab gets no frames, so a longer gap than this is cut short.
+const longest_frame_ms = 100.0
+
+pub type Input = key(Text) | pointer(id: Int)
+
+// The key or the finger that's down. Any other is ignored until it's let go. A press that began
+// after the try had ended moves on to the next, and the one that ended it doesn't.
+type Grip { input: Input, moves_on: Bool }
+
+pub var attempt = Attempt(:interview)
+var grip: Grip? = none
+
+pub live tie = @attempt.tie
+pub live ending = @attempt.ending()
+
+pub fn press(take input: Input) {
+  if @grip is not none and @ending is none { return }
+  @grip = Grip { input, moves_on: @ending is not none and @attempt.move_progress() == 1.0 }
+  @attempt.press()
+}
+
+pub fn release(input: Input) {
+  if @grip?.input != input { return }
+  if @grip.take()?.moves_on == true { return start_over() }
+  _ = @attempt.release()
+}
+
+pub fn cancel_press() {
+  @grip = none
+  @attempt.cancel_press()
+}
+
+pub fn start_over() {
+  @grip = none
+  @attempt = Attempt(:interview)
+  Window.focus("stage")
+}
+
+task keep_swinging {
+  var last_frame = await Window.next_frame()
+  loop {
+    now = await Window.next_frame()
+    seconds = min(now - last_frame, longest_frame_ms) / 1000.0
+    last_frame = now
+
+    // A tuck uses up its press, so a release that never comes can't jam the game.
+    if @attempt.advance(seconds) is not none { @grip = none }
+  }
+}
+
+// A key that's let go in another window is never reported.
+task let_go_on_leaving {
+  loop {
+    await Window.wait_for(["blur"])
+    cancel_press()
+  }
+}

@@ -1,0 +1,45 @@
+// Plays the page as a person would, by watching the swing.
+import test_tabs { BrowserTab, css, open_tab, wait }
+import ./helpers { wraps_of }
+import ./knot { Region }
+
+pub fn open_game() -> BrowserTab {
+  tab = open_tab("/")
+  tab.set_frame_rate(12)
+  tab
+}
+
+pub fn wait_for_swing(tab: BrowserTab, region: Region) {
+  for _ in 0..100 {
+    if tab.attribute(css(".region.aimed"), "data-region") == region.name { return }
+    wait(100ms)
+  }
+
+  panic("the end never swung to the {region.name}")
+}
+
+pub fn wrap(tab: BrowserTab, code: Str) {
+  for region in wraps_of(code) {
+    wait_for_swing(tab, region)
+    tab.press("space")
+    wait(500ms)
+  }
+}
+
+pub fn tuck(tab: BrowserTab) {
+  tab.key_down("space")
+  wait(700ms)
+  tab.key_up("space")
+  wait(500ms)
+}
+
+// Reads the wraps back from the bands of the knot that's drawn in an element.
+pub fn drawn_wraps(tab: BrowserTab, within: Str = ".necktie") -> Text {
+  var code = ""
+  for position in 1..=tab.count(css("{within} .band")) {
+    name = tab.attribute(css("{within} .band:nth-of-type({position})"), "data-region") else ""
+    code.add(Region.from_name(name)?.letter else "?")
+  }
+
+  code
+}

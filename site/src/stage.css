@@ -1,0 +1,16 @@
+.stage {
+  border-radius: 14px 14px 0 0;
+  cursor: pointer;
+  display: block;
+  overflow: hidden;
+  padding: 0;
+  touch-action: manipulation;
+  -webkit-tap-highlight-color: transparent;
+  -webkit-touch-callout: none;
+  -webkit-user-select: none;
+  user-select: none;
+  width: 100%;
+}
+.stage:focus-visible { outline: 2px solid var(--faint); outline-offset: 0; }
+
+.stage svg { display: block; height: auto; max-height: max(260px, 100svh - 170px); width: 100%; }

@@ -1,0 +1,86 @@
+import test_tabs { BrowserTab, css, wait }
+import ./knot { Region }
+import ./player { drawn_wraps, open_game, tuck, wait_for_swing, wrap }
+
+with test_tabs
+
+fn mood(tab: BrowserTab) -> Text? { tab.attribute(css(".sleeper"), "data-mood") }
+
+test "presses wrap over and under, a long one tucks, and the next begins again" {
+  tab = open_game()
+  wrap(tab, "LRC")
+  expect drawn_wraps(tab) == "LRC"
+  expect tab.attribute(css(".necktie [data-layer=under]"), "data-region") == "right"
+  tuck(tab)
+  expect mood(tab) == "proud" and drawn_wraps(tab) == "LRC"
+  tab.press("space")
+  expect mood(tab) == "peaceful" and drawn_wraps(tab) == ""
+}
+
+test "the end and the lit region are on the side of the screen that they're named for" {
+  tab = open_game()
+  stage = tab.bounding_box(css("#stage"))
+  (region, sign) = each((Region.left, -1.0), (Region.right, 1.0))
+  wait_for_swing(tab, region)
+  for part in [".blade", ".region.aimed"] {
+    box = tab.bounding_box(css(part))
+    expect (box.x + box.width / 2.0 - stage.x - stage.width / 2.0).sign() == sign
+  }
+}
+
+test "a repeat and two slipped tucks wake the owner" {
+  tab = open_game()
+  wrap(tab, "LL")
+  expect mood(tab) == "troubled" and drawn_wraps(tab) == "L"
+  tuck(tab)
+  expect mood(tab) == "peeking"
+  tuck(tab)
+  expect mood(tab) == "awake"
+}
+
+test "a held key tries one tuck, however long it repeats" {
+  tab = open_game()
+  tab.key_down("space")
+  for _ in 0..6 {
+    wait(500ms)
+    tab.key_repeat("space")
+  }
+
+  tab.key_up("space")
+  expect mood(tab) == "troubled" and drawn_wraps(tab) == ""
+}
+
+test "a double click wraps once, and a right click doesn't wrap" {
+  tab = open_game()
+  tab.right_click(css("#stage"))
+  wait_for_swing(tab, :right)
+  tab.double_click(css("#stage"))
+  expect mood(tab) == "peaceful" and drawn_wraps(tab) == "R"
+}
+
+test "a click doesn't cut short a key's long press" {
+  tab = open_game()
+  wrap(tab, "RLC")
+  tab.key_down("space")
+  wait(300ms)
+  tab.click(css("#stage"))
+  wait(400ms)
+  expect mood(tab) == "proud"
+}
+
+test "an interrupted touch does nothing, and the next one works" {
+  tab = open_game()
+  tab.finger_down(css("#stage"), 200.0, 200.0)
+  tab.cancel_touch()
+  wait(1s)
+  wait_for_swing(tab, :right)
+  tab.tap(css("#stage"))
+  expect mood(tab) == "peaceful" and drawn_wraps(tab) == "R"
+}
+
+test "Space still works after a click beside the stage" {
+  tab = open_game()
+  tab.click(css("h1"))
+  wrap(tab, "L")
+  expect drawn_wraps(tab) == "L"
+}
