@@ -18,9 +18,21 @@
 }
 
 body { background: var(--night); }
+h1, h2, h3, p { margin: 0; }
+button:not(.plain, .primary, .link) { background: #2d3466; }
+button:not(.plain, .primary, .link):hover { background: #3c4485; }
 h1, h2, h3 { font-family: var(--font-heading); letter-spacing: 0; }
 
 main { margin: 0 auto; max-width: 1240px; padding: 0 clamp(10px, 2vw, 24px) 48px; }
+.masthead { align-items: center; display: flex; flex-wrap: wrap; gap: 6px 16px; padding: 14px 0; }
+.masthead h1 { color: var(--gold); font-size: clamp(1.5rem, 3vw, 2.1rem); font-style: italic; }
+
+.play { display: grid; gap: 16px; grid-template-columns: minmax(0, 1fr); }
+.aside { display: grid; gap: 16px; grid-template-columns: minmax(0, 1fr); }
+@media (min-width: 860px) {
+  .play { grid-template-columns: minmax(0, 1fr) 390px; }
+}
+
 .weaves { position: absolute; }
 
 @media (prefers-reduced-motion: reduce) {

@@ -1,4 +1,6 @@
 // The whole scene, which is also the game's one button.
+import icons { Icon }
+import ./advice { advice_for }
 import ./game
 import ./pictures/necktie { Fan, Necktie }
 import ./pictures/room { Room }
@@ -12,6 +14,20 @@ pub fn press_key(event: KeyEvent) {
 }
 
 pub view Stage() {
+  live advice = advice_for(game.attempt)
+
+  <section class="theater" aria-label="The stage">
+    <Scene/>
+    <div class="prompt">
+      <p class="advice" role="status">{@advice}</p>
+      <button class="small" on.click={game.start_over()}>
+        <Icon name={icons.rotate_ccw}/>"Untie"
+      </button>
+    </div>
+  </section>
+}
+
+view Scene() {
   <button
     id="stage"
     class="plain stage"

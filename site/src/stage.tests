@@ -84,3 +84,12 @@ test "Space still works after a click beside the stage" {
   wrap(tab, "L")
   expect drawn_wraps(tab) == "L"
 }
+
+test "the advice says when the cloth has run out, and Untie gives Space back to the stage" {
+  tab = open_game()
+  wrap(tab, "LRLR")
+  expect tab.has_text(css(".advice"), "The cloth ran out")
+  tab.click("Untie")
+  wrap(tab, "C")
+  expect drawn_wraps(tab) == "C"
+}

@@ -30,7 +30,14 @@ pub fn Tie.new(length: Length) -> Tie {
   Tie { length, wraps: [], tail: length }
 }
 
-pub fn Tie.next_cloth(self) -> Int { cloth_at(@wraps.size) }
+// The cloth that's in the knot.
+pub fn Tie.knotted(self) -> Int {
+  claim result == knot_cloth(@wraps.size)
+
+  @length - @tail
+}
+
+fn Tie.next_cloth(self) -> Int { cloth_at(@wraps.size) }
 
 pub fn Tie.can_wrap(self) -> Bool { @tail - @next_cloth() >= shortest_tail }
 
