@@ -33,6 +33,9 @@ main { margin: 0 auto; max-width: 1240px; padding: 0 clamp(10px, 2vw, 24px) 48px
   .play { grid-template-columns: minmax(0, 1fr) 390px; }
 }
 
+.eyebrow { color: #a3302c; font-size: 0.7rem; font-weight: 700; letter-spacing: 0.13em; text-transform: uppercase; }
+.code { font-weight: 700; letter-spacing: 0.18em; }
+.portrait { display: block; height: auto; width: 100%; }
 .weaves { position: absolute; }
 
 @media (prefers-reduced-motion: reduce) {

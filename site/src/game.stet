@@ -1,5 +1,6 @@
 // The game's state, and the ways in which the player and the clock change it.
-import ./attempt { Attempt }
+import ./attempt { Attempt, Move }
+import ./progress
 
 // A hidden tab gets no frames, so a longer gap than this is cut short.
 const longest_frame_ms = 100.0
@@ -13,6 +14,9 @@ type Grip { input: Input, moves_on: Bool }
 pub var attempt = Attempt(:interview)
 var grip: Grip? = none
 
+// Whether the last knot to be tucked was new to the collection.
+pub var was_discovery = false
+
 pub live tie = @attempt.tie
 pub live ending = @attempt.ending()
 
@@ -25,7 +29,13 @@ pub fn press(take input: Input) {
 pub fn release(input: Input) {
   if @grip?.input != input { return }
   if @grip.take()?.moves_on == true { return start_over() }
-  _ = @attempt.release()
+  if @attempt.release() is some(move) { react_to(move) }
+}
+
+fn react_to(move: Move) {
+  // A tuck uses up its press, so a release that never comes can't jam the game.
+  @grip = none
+  if move is :tucked(knot) { @was_discovery = progress.record(knot) }
 }
 
 pub fn cancel_press() {
@@ -45,9 +55,7 @@ task keep_swinging {
     now = await Window.next_frame()
     seconds = min(now - last_frame, longest_frame_ms) / 1000.0
     last_frame = now
-
-    // A tuck uses up its press, so a release that never comes can't jam the game.
-    if @attempt.advance(seconds) is not none { @grip = none }
+    if @attempt.advance(seconds) is some(move) { react_to(move) }
   }
 }
 

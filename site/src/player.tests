@@ -33,6 +33,11 @@ pub fn tuck(tab: BrowserTab) {
   wait(500ms)
 }
 
+pub fn tie_knot(tab: BrowserTab, code: Str) {
+  wrap(tab, code)
+  tuck(tab)
+}
+
 // Reads the wraps back from the bands of the knot that's drawn in an element.
 pub fn drawn_wraps(tab: BrowserTab, within: Str = ".necktie") -> Text {
   var code = ""

@@ -18,3 +18,23 @@
 .theater { background: var(--panel); border-radius: 14px; display: grid; grid-template-rows: auto 1fr; }
 .prompt { align-items: center; display: flex; gap: 12px; min-height: 68px; padding: 4px 18px; }
 .advice { color: var(--paper); flex: 1; font: clamp(1rem, 1.7vw, 1.25rem) / 1.2 var(--font-heading); }
+
+/* The result stands beside the tie, or across it where there's no room. Presses go through it. */
+.proscenium { container-type: inline-size; position: relative; }
+.proscenium .result {
+  animation: deal 0.4s 0.25s cubic-bezier(0.3, 1.5, 0.5, 1) backwards;
+  box-shadow: 0 8px 28px #12152e88;
+  inset: auto 4% 4% auto;
+  pointer-events: none;
+  position: absolute;
+  rotate: 2deg;
+  width: 260px;
+}
+@container (max-width: 600px) {
+  .proscenium .result { grid-template-columns: 112px 1fr; inset: auto 8px 8px; rotate: none; width: auto; }
+}
+@media (max-height: 640px) {
+  .proscenium .result { grid-template-columns: 112px 1fr; rotate: none; width: auto; }
+}
+
+@keyframes deal { from { opacity: 0; scale: 0.7; } }

@@ -2,6 +2,8 @@
 import icons { Icon }
 import ./advice { advice_for }
 import ./game
+import ./knot_card { KnotCard }
+import ./pictures/cloth { cloth_for }
 import ./pictures/necktie { Fan, Necktie }
 import ./pictures/room { Room }
 import ./pictures/sleeper { Sleeper, mood_of }
@@ -17,7 +19,19 @@ pub view Stage() {
   live advice = advice_for(game.attempt)
 
   <section class="theater" aria-label="The stage">
-    <Scene/>
+    <div class="proscenium">
+      <Scene/>
+      <div aria-live="polite">
+        if game.ending is some(:tied(knot)) {
+          <KnotCard
+            class="result"
+            knot={knot}
+            cloth={cloth_for(game.attempt.occasion)}
+            heading={if game.was_discovery { "New discovery!" } else { "Already collected" }}
+          />
+        }
+      </div>
+    </div>
     <div class="prompt">
       <p class="advice" role="status">{@advice}</p>
       <button class="small" on.click={game.start_over()}>
