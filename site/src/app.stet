@@ -1,15 +1,24 @@
+import ./career { rank_of }
 import ./game
+import ./invitation { Invitation }
 import ./pictures/cloth { Weaves }
+import ./progress
+import ./promotion { Promotion }
 import ./stage { Stage, press_key }
 import ./workbench { Workbench }
 
 view Page() {
   <main on.keydown={press_key(event)} on.keyup={game.release(:key(event.key))}>
     <Weaves/>
-    <header class="masthead"><h1>"The Ambitious Necktie"</h1></header>
+    <header class="masthead">
+      <h1>"The Ambitious Necktie"</h1><p class="rank">"Rank: " <b>{rank_of(progress.found)}</b></p>
+    </header>
     <div class="play">
       <Stage/>
-      <div class="aside"><Workbench/></div>
+      <div class="aside"><Workbench/><Invitation/></div>
     </div>
+    if game.promotion is some(won) {
+      <Promotion won={won} on.close={game.accept_promotion()}/>
+    }
   </main>
 }

@@ -35,6 +35,10 @@ pub fn Demand.is_met(self, knots: [Knot]) -> Bool {
   }
 }
 
+pub fn best_symmetry(knots: [Knot], wraps: Int) -> Int? {
+  knots.filter(knot => knot.wraps.size == wraps).map(knot => knot.symmetry()).max()
+}
+
 fn is_dressed_for(occasion: Occasion, knots: [Knot]) -> Bool {
   dress_code(occasion).all(demand => demand.is_met(knots))
 }

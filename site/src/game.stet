@@ -1,5 +1,6 @@
 // The game's state, and the ways in which the player and the clock change it.
 import ./attempt { Attempt, Move }
+import ./career { Occasion, dream_of, last_won, occasions_won }
 import ./progress
 
 // A hidden tab gets no frames, so a longer gap than this is cut short.
@@ -11,11 +12,15 @@ pub type Input = key(Text) | pointer(id: Int)
 // after the try had ended moves on to the next, and the one that ended it doesn't.
 type Grip { input: Input, moves_on: Bool }
 
-pub var attempt = Attempt(:interview)
+pub var attempt = Attempt(dream_of(progress.found))
 var grip: Grip? = none
 
 // Whether the last knot to be tucked was new to the collection.
 pub var was_discovery = false
+
+// The occasion whose promotion is being announced.
+pub var promotion: Occasion? = none
+var wins_announced = occasions_won(progress.found.knots)
 
 pub live tie = @attempt.tie
 pub live ending = @attempt.ending()
@@ -45,8 +50,26 @@ pub fn cancel_press() {
 
 pub fn start_over() {
   @grip = none
-  @attempt = Attempt(:interview)
+  @attempt = Attempt(dream_of(progress.found))
   Window.focus("stage")
+
+  wins = occasions_won(progress.found.knots)
+  if wins > @wins_announced { announce_promotion() }
+  @wins_announced = wins
+}
+
+action announce_promotion() {
+  skip if running
+
+  // A tap's click comes just after its release, and mustn't land on the dialog's button.
+  await sleep(150ms)
+  cancel_press()
+  @promotion = last_won(progress.found)
+}
+
+pub fn accept_promotion() {
+  @promotion = none
+  start_over()
 }
 
 task keep_swinging {

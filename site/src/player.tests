@@ -1,10 +1,20 @@
 // Plays the page as a person would, by watching the swing.
-import test_tabs { BrowserTab, css, open_tab, wait }
-import ./helpers { wraps_of }
+import json
+import test_tabs { BrowserTab, css, open_blank_tab, open_tab, wait }
+import ./helpers { collection_of, wraps_of }
 import ./knot { Region }
 
 pub fn open_game() -> BrowserTab {
   tab = open_tab("/")
+  tab.set_frame_rate(12)
+  tab
+}
+
+// Opens the page with these knots already collected.
+pub fn open_game_with(codes: Str) -> BrowserTab {
+  tab = open_blank_tab()
+  tab.store(:local, "collection", json.encode(collection_of(codes)))
+  tab.visit("/")
   tab.set_frame_rate(12)
   tab
 }

@@ -1,0 +1,54 @@
+// The occasion that the tie is working toward, with its dress code.
+import icons { Icon }
+import ./career { Demand, Occasion, dress_code, last_won }
+import ./game
+import ./progress
+
+pub view Invitation() {
+  live occasion = game.attempt.occasion
+  live is_crowned = last_won(progress.found) == :coronation
+
+  <section class="invitation" aria-label="The next occasion">
+    <p class="eyebrow">"Dream {Int(@occasion) + 1} of {Occasion.all.size}"</p>
+    <h2>{@occasion.title}</h2>
+    <p class="terms">
+      if @is_crowned {
+        "Every dream has come true. Now for the rest of the collection."
+      } else {
+        "Meet the dress code, and rise to {@occasion.reward()}."
+      }
+    </p>
+    <ul>
+      for i, demand in dress_code(@occasion) key i { <DemandRow demand={demand}/> }
+    </ul>
+  </section>
+}
+
+view DemandRow(demand: Demand) {
+  live knots = progress.found.knots
+  live is_met = demand.is_met(@knots)
+
+  <li class.met={@is_met}>
+    <span class="tick" role="img" aria-label={if @is_met { "Done" } else { "To do" }}>
+      if @is_met { <Icon name={icons.check}/> }
+    </span>
+    match demand {
+      :count(count) => <p>
+        "Collect {count} different knots" <small>"{@knots.size} so far"</small>
+      </p>
+      :classic(classic) => <p>
+        "Tie the {classic.title}" <small class="code">{classic.code}</small>
+      </p>
+      :symmetry(wraps, percent) => <p>
+        "Reach {percent}% symmetry with {wraps} wraps"
+        <small>
+          if career.best_symmetry(@knots, wraps) is some(best) {
+            "Your best is {best}%"
+          } else {
+            "Balance the cloth on the left and right"
+          }
+        </small>
+      </p>
+    }
+  </li>
+}

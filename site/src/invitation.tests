@@ -1,0 +1,57 @@
+import test_tabs { css, wait }
+import ./catalog { knots_of_size }
+import ./player { drawn_wraps, open_game, open_game_with, tie_knot, wrap }
+
+with test_tabs
+
+test "the dress code shows how far the collection has got" {
+  tab = open_game_with("LRC LRLC")
+  expect tab.texts(css(".invitation li p")) == [
+    "Collect 3 different knots 2 so far",
+    "Tie the Four-in-Hand LRLC",
+    "Reach 80% symmetry with 4 wraps Your best is 50%",
+  ]
+  expect tab.texts(css(".invitation .met p")) == ["Tie the Four-in-Hand LRLC"]
+  expect tab.texts(css(".rank b")) == ["Applicant"]
+}
+
+test "meeting it brings one promotion, and a longer tie" {
+  tab = open_game_with("LRC LRLC")
+  tie_knot(tab, "CRLC")
+  expect tab.count(css(".invitation .met")) == 3
+  tab.press("space")
+  wait(1s)
+  expect tab.is_visible("Promoted to Junior Clerk!")
+  expect tab.has_text(css(".perk"), "80 cm of cotton, enough for 5 wraps")
+
+  // The Space that closes the dialog mustn't wrap too.
+  tab.press("space")
+  expect tab.is_visible("The Board Meeting") and drawn_wraps(tab) == ""
+  wrap(tab, "LRLRC")
+  expect tab.texts(css(".lengths")) == ["Knot 50 cm + tail 30 cm = 80 cm of cotton"]
+  tab.click("Untie")
+  wait(1s)
+  expect not tab.is_visible("Promoted to Junior Clerk!")
+}
+
+test "two tabs add to one collection, and a promotion in one leaves the other's knot alone" {
+  first = open_game_with("LRC LRLC")
+  second = open_game()
+  wrap(second, "RL")
+  tie_knot(first, "CRLC")
+  tie_knot(second, "C")
+  expect drawn_wraps(second, within: ".knot-card") == "RLC"
+  expect first.is_visible("4 so far") and second.is_visible("4 so far")
+}
+
+test "the last knot of the career wins the crown, and play goes on" {
+  earlier = [3, 4, 5, 6, 7, 8].flat_map(knots_of_size).map(knot => knot.code()).join(" ")
+  tab = open_game_with("{earlier} LCLCRCLRC")
+  tie_knot(tab, "LCRCLCRLC")
+  tab.press("space")
+  wait(1s)
+  expect tab.is_visible("Promoted to Sovereign!")
+  tab.press("escape")
+  wrap(tab, "R")
+  expect tab.has_text(css(".terms"), "Every dream has come true") and drawn_wraps(tab) == "R"
+}

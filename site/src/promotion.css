@@ -1,0 +1,4 @@
+.promotion { display: grid; gap: 12px; justify-items: center; text-align: center; }
+h2 { font-size: 1.9rem; line-height: 1.1; }
+.story { font: italic 1.2rem / 1.3 var(--font-heading); }
+.perk { color: var(--faint-ink); }
