@@ -22,6 +22,7 @@ pub var was_discovery = false
 pub var promotion: Occasion? = none
 var wins_announced = occasions_won(progress.found.knots)
 
+pub live occasion = @attempt.occasion
 pub live tie = @attempt.tie
 pub live ending = @attempt.ending()
 

@@ -5,21 +5,20 @@ import ./game
 import ./progress
 
 pub view Invitation() {
-  live occasion = game.attempt.occasion
   live is_crowned = last_won(progress.found) == :coronation
 
   <section class="invitation" aria-label="The next occasion">
-    <p class="eyebrow">"Dream {Int(@occasion) + 1} of {Occasion.all.size}"</p>
-    <h2>{@occasion.title}</h2>
+    <p class="eyebrow">"Dream {Int(game.occasion) + 1} of {Occasion.all.size}"</p>
+    <h2>{game.occasion.title}</h2>
     <p class="terms">
       if @is_crowned {
         "Every dream has come true. Now for the rest of the collection."
       } else {
-        "Meet the dress code, and rise to {@occasion.reward()}."
+        "Meet the dress code, and rise to {game.occasion.reward()}."
       }
     </p>
     <ul>
-      for i, demand in dress_code(@occasion) key i { <DemandRow demand={demand}/> }
+      for i, demand in dress_code(game.occasion) key i { <DemandRow demand={demand}/> }
     </ul>
   </section>
 }

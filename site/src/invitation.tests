@@ -27,6 +27,7 @@ test "meeting it brings one promotion, and a longer tie" {
   // The Space that closes the dialog mustn't wrap too.
   tab.press("space")
   expect tab.is_visible("The Board Meeting") and drawn_wraps(tab) == ""
+  expect tab.attribute(css(".dream"), "data-occasion") == "board_meeting"
   wrap(tab, "LRLRC")
   expect tab.texts(css(".lengths")) == ["Knot 50 cm + tail 30 cm = 80 cm of cotton"]
   tab.click("Untie")

@@ -2,6 +2,7 @@
 import widgets/dialog
 import ./career { Occasion }
 import ./pictures/cloth { cloth_for }
+import ./pictures/dream { Dream }
 
 table story_of(occasion: Occasion) -> Str {
   :interview     => "He forgot his own name. They hired the tie, and let him come along."
@@ -15,6 +16,7 @@ table story_of(occasion: Occasion) -> Str {
 pub view Promotion(won: Occasion, on.close) {
   <dialog.AlertDialog class="paper" aria-label="Promotion" on.close={on.close()}>
     <div class="promotion">
+      <svg viewBox="-190 -100 380 200" aria-hidden="true"><Dream occasion={won}/></svg>
       <p class="eyebrow">{won.title}</p>
       <h2>"Promoted to {won.reward()}!"</h2>
       <p class="story">{story_of(won)}</p>

@@ -38,3 +38,6 @@
 }
 
 @keyframes deal { from { opacity: 0; scale: 0.7; } }
+
+.floating { animation: float 3s ease-in-out infinite alternate; }
+@keyframes float { to { transform: translateY(7px); } }

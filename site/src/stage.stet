@@ -4,6 +4,7 @@ import ./advice { advice_for }
 import ./game
 import ./knot_card { KnotCard }
 import ./pictures/cloth { cloth_for }
+import ./pictures/dream { Dream }
 import ./pictures/necktie { Fan, Necktie }
 import ./pictures/room { Room }
 import ./pictures/sleeper { Sleeper, mood_of }
@@ -26,7 +27,7 @@ pub view Stage() {
           <KnotCard
             class="result"
             knot={knot}
-            cloth={cloth_for(game.attempt.occasion)}
+            cloth={cloth_for(game.occasion)}
             heading={if game.was_discovery { "New discovery!" } else { "Already collected" }}
           />
         }
@@ -58,10 +59,21 @@ view Scene() {
     <svg viewBox="-360 -270 720 660" aria-hidden="true">
       <Room/>
       <Sleeper mood={mood_of(game.attempt)}/>
+      <Thought/>
       if game.ending is none {
         <Fan aim={game.attempt.aim()} barred={game.tie.wraps.last()}/>
       }
       <Necktie attempt={game.attempt}/>
     </svg>
   </button>
+}
+
+// The bubbles rise from the collar, since it's the tie that's dreaming.
+view Thought() {
+  <g fill="#fbf3df" stroke="#24122b" stroke-opacity="0.3">
+    <circle cx="102" cy="18" r="6"/>
+    <circle cx="132" cy="-8" r="10"/>
+    <circle cx="168" cy="-48" r="15"/>
+  </g>
+  <g transform="translate(240 -168)"><g class="floating"><Dream occasion={game.occasion}/></g></g>
 }

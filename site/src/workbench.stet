@@ -6,8 +6,7 @@ import ./pictures/cloth { Cloth, cloth_for }
 import ./tie { Tie, shortest_tail }
 
 pub view Workbench() {
-  live occasion = game.attempt.occasion
-  live cloth = cloth_for(@occasion)
+  live cloth = cloth_for(game.occasion)
   live stirs = game.attempt.stirs
 
   <section class="workbench" aria-label="This knot">
@@ -15,7 +14,7 @@ pub view Workbench() {
       <h2>"This knot"</h2>
       <p class="stirs" class.alarmed={@stirs > 0}>"Stirs: {@stirs} of {stirs_to_wake}"</p>
     </header>
-    <Slots tie={game.tie} count={@occasion.most_wraps}/>
+    <Slots tie={game.tie} count={game.occasion.most_wraps}/>
     <Tape tie={game.tie} cloth={@cloth}/>
     <Scales left={cloth_in(game.tie.wraps, :left)} right={cloth_in(game.tie.wraps, :right)}/>
   </section>

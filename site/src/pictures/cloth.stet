@@ -3,13 +3,13 @@ import ../career { Occasion }
 import ../knot { Region }
 import ../swing
 
-pub table Cloth | label: Str      | face: Literal | trim: Literal | lining: Literal {
-  polyester     | "polyester"     | "#d9483b"     | "#f8d9a0"     | "#9c2b2b"
-  cotton        | "cotton"        | "#3474c9"     | "#e8f1ff"     | "#204a8c"
-  wool          | "wool"          | "#2f9169"     | "#f2d06b"     | "#1b5e47"
-  satin         | "satin"         | "#c2407f"     | "#ffc2dc"     | "#7e2455"
-  silk          | "silk"          | "#6b48c4"     | "#f2c75c"     | "#42288a"
-  gold          | "cloth of gold" | "#edb738"     | "#fff4c9"     | "#b3282f"
+pub table Cloth | label: Str     | face: Literal | trim: Literal | lining: Literal {
+  polyester     | "polyester"    | "#d9483b"     | "#f8d9a0"     | "#9c2b2b"
+  cotton        | "cotton"       | "#3474c9"     | "#e8f1ff"     | "#204a8c"
+  wool          | "wool"         | "#2f9169"     | "#f2d06b"     | "#1b5e47"
+  satin         | "satin"        | "#c2407f"     | "#ffc2dc"     | "#7e2455"
+  silk          | "silk"         | "#6b48c4"     | "#f2c75c"     | "#42288a"
+  gold          | "gold brocade" | "#edb738"     | "#fff4c9"     | "#b3282f"
 }
 
 pub fn cloth_for(occasion: Occasion) -> Cloth { Cloth.all[Int(occasion)] }
