@@ -26,7 +26,8 @@ h1, h2, h3 { font-family: var(--font-heading); letter-spacing: 0; }
 main { margin: 0 auto; max-width: 1240px; padding: 0 clamp(10px, 2vw, 24px) 48px; }
 .masthead { align-items: center; display: flex; flex-wrap: wrap; gap: 6px 16px; padding: 14px 0; }
 .masthead h1 { color: var(--gold); font-size: clamp(1.5rem, 3vw, 2.1rem); font-style: italic; }
-.rank { color: var(--faint); margin-right: auto; }
+.rank { color: var(--faint); }
+.to-book { color: var(--gold); margin-right: auto; }
 .rank b { color: var(--paper); }
 
 .play { display: grid; gap: 16px; grid-template-columns: minmax(0, 1fr); }

@@ -1,3 +1,4 @@
+import ./book { Book }
 import ./career { rank_of }
 import ./game
 import ./invitation { Invitation }
@@ -11,12 +12,15 @@ view Page() {
   <main on.keydown={press_key(event)} on.keyup={game.release(:key(event.key))}>
     <Weaves/>
     <header class="masthead">
-      <h1>"The Ambitious Necktie"</h1><p class="rank">"Rank: " <b>{rank_of(progress.found)}</b></p>
+      <h1>"The Ambitious Necktie"</h1>
+      <p class="rank">"Rank: " <b>{rank_of(progress.found)}</b></p>
+      <a class="to-book" href="#collection">"Collection: {progress.found.knots.size}"</a>
     </header>
     <div class="play">
       <Stage/>
       <div class="aside"><Workbench/><Invitation/></div>
     </div>
+    <Book/>
     if game.promotion is some(won) {
       <Promotion won={won} on.close={game.accept_promotion()}/>
     }

@@ -19,6 +19,10 @@ pub table Classic | title: Str     | code: Str {
   balthus         | "Balthus"      | "LCRCLCRLC"
 }
 
+// The longest tie has room for nine wraps.
+pub const sizes: List<Int> = [3, 4, 5, 6, 7, 8, 9]
+pub const knot_count: Int = sizes.sum(size => knots_of_size(size).size)
+
 // Together these make 256 names, and there are 254 knots of up to nine wraps.
 const adjectives: List<Text> = [
   "Modest", "Eager", "Punctual", "Quarterly", "Hostile", "Golden", "Acting", "Lateral",

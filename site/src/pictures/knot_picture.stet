@@ -39,3 +39,13 @@ pub view Portrait(knot: Knot, cloth: Cloth) {
     <Bands wraps={knot.wraps} cloth={cloth}/>
   </svg>
 }
+
+// A knot that hasn't been tied yet, in tailor's chalk.
+pub view Sketch(knot: Knot) {
+  <svg class="portrait" viewBox="-80 -46 160 160" aria-hidden="true">
+    <g fill="#1d2246" stroke="#6770ad" stroke-width="1.2" stroke-linejoin="round">
+      <polygon points={core_of(knot.wraps)}/>
+      for band in bands_of(knot.wraps) { <polygon points={band.points}/> }
+    </g>
+  </svg>
+}
