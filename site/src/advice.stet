@@ -1,6 +1,7 @@
 // The line under the stage, which says what just happened and what to do next.
 import ./attempt { Attempt }
-import ./knot { Region }
+import ./catalog { name_of }
+import ./knot { Knot, Region }
 import ./tie { Tie }
 
 // The fewest wraps after which a tuck would hold.
@@ -33,7 +34,23 @@ fn next_step(tie: Tie) -> Text {
   }
 }
 
-pub fn advice_for(attempt: Attempt) -> Text {
+// The wraps that a pattern still needs, or none if the tie has strayed from it.
+pub fn rest_of(pattern: Knot?, tie: Tie) -> List<Region>? {
+  wraps = try pattern?.wraps
+  done = tie.wraps.size
+  if done > wraps.size or wraps[..done] != tie.wraps { return none }
+  wraps[done..]
+}
+
+fn pattern_step(pattern: Knot?, tie: Tie) -> Text? {
+  name = name_of(try pattern)
+  match try rest_of(pattern, tie) {
+    [] => "That's the {name}. Press and hold to tuck."
+    [region, ..] => "For the {name}, press as the tie swings {region.name}."
+  }
+}
+
+pub fn advice_for(attempt: Attempt, pattern: Knot? = none) -> Text {
   match attempt.ending() {
     some(:tied(_)) => return "It holds! Press to go on."
     some(:woken) => return "He's awake! Play dead, then press to try again."
@@ -41,7 +58,7 @@ pub fn advice_for(attempt: Attempt) -> Text {
     none => {}
   }
 
-  step = next_step(attempt.tie)
+  step = pattern_step(pattern, attempt.tie) else next_step(attempt.tie)
   match attempt.last_move {
     some(:repeated(region)) => "Not the {region.name} twice! He stirs. {step}"
     some(:slipped) => "The tuck slips out! He stirs. {step}"

@@ -11,7 +11,7 @@ import ./workbench { Workbench }
 view Page() {
   <main on.keydown={press_key(event)} on.keyup={game.release(:key(event.key))}>
     <Weaves/>
-    <header class="masthead">
+    <header id="top" class="masthead">
       <h1>"The Ambitious Necktie"</h1>
       <p class="rank">"Rank: " <b>{rank_of(progress.found)}</b></p>
       <a class="to-book" href="#collection">"Collection: {progress.found.knots.size}"</a>

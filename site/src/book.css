@@ -37,5 +37,6 @@ h2 { color: var(--gold); font-size: 1.8rem; font-style: italic; }
 .tile b { font: 700 1rem / 1.15 var(--font-heading); padding: 6px 4px 0; }
 .found { background: var(--panel); }
 .missing { border: 1px dashed var(--line); color: var(--faint); }
+.offer { color: var(--gold); }
 
 .close-up { display: grid; gap: 8px; }

@@ -4,6 +4,7 @@ import widgets/dialog
 import widgets/tabs
 import ./career { dream_of, first_with_room_for }
 import ./catalog { knot_count, knots_of_size, name_of, sizes }
+import ./game
 import ./knot { Knot }
 import ./knot_card { KnotCard, Stars }
 import ./pictures/cloth { cloth_for_size }
@@ -79,11 +80,16 @@ view FoundTile(knot: Knot) {
 }
 
 view MissingTile(knot: Knot) {
-  <div class="tile missing">
+  <button
+    class="plain tile missing"
+    aria-label="Guide me through {knot.code()}"
+    on.click={game.follow(knot)}
+  >
     <Sketch knot={knot}/>
     <b>"Not yet tied"</b>
     <small class="code">{knot.code()}</small>
-  </div>
+    <small class="offer">"Guide me"</small>
+  </button>
 }
 
 view CloseUp(knot: Knot) {

@@ -1,6 +1,8 @@
 // The game's state, and the ways in which the player and the clock change it.
+import ./advice { rest_of }
 import ./attempt { Attempt, Move }
 import ./career { Occasion, dream_of, last_won, occasions_won }
+import ./knot { Knot }
 import ./progress
 
 // A hidden tab gets no frames, so a longer gap than this is cut short.
@@ -22,9 +24,13 @@ pub var was_discovery = false
 pub var promotion: Occasion? = none
 var wins_announced = occasions_won(progress.found.knots)
 
+// A knot that the player has asked to be led through. It stays until it's tied or put away.
+pub var pattern: Knot? = none
+
 pub live occasion = @attempt.occasion
 pub live tie = @attempt.tie
 pub live ending = @attempt.ending()
+pub live planned = rest_of(@pattern, @tie) else []
 
 pub fn press(take input: Input) {
   if @grip is not none and @ending is none { return }
@@ -41,7 +47,10 @@ pub fn release(input: Input) {
 fn react_to(move: Move) {
   // A tuck uses up its press, so a release that never comes can't jam the game.
   @grip = none
-  if move is :tucked(knot) { @was_discovery = progress.record(knot) }
+  if move is :tucked(knot) {
+    @was_discovery = progress.record(knot)
+    if @pattern == knot { drop_pattern() }
+  }
 }
 
 pub fn cancel_press() {
@@ -57,6 +66,17 @@ pub fn start_over() {
   wins = occasions_won(progress.found.knots)
   if wins > @wins_announced { announce_promotion() }
   @wins_announced = wins
+}
+
+pub fn follow(knot: Knot) {
+  @pattern = knot
+  start_over()
+  Window.scroll_to("top")
+}
+
+pub fn drop_pattern() {
+  @pattern = none
+  Window.focus("stage")
 }
 
 action announce_promotion() {

@@ -49,5 +49,8 @@ view DemandRow(demand: Demand) {
         </small>
       </p>
     }
+    if not @is_met and demand is :classic(classic) {
+      <button class="primary small" on.click={game.follow(classic.knot())}>"Guide me"</button>
+    }
   </li>
 }

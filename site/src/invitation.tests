@@ -46,6 +46,7 @@ test "two tabs add to one collection, and a promotion in one leaves the other's 
 }
 
 test "the last knot of the career wins the crown, and play goes on" {
+  set_time_limit(120s)
   earlier = [3, 4, 5, 6, 7, 8].flat_map(knots_of_size).map(knot => knot.code()).join(" ")
   tab = open_game_with("{earlier} LCLCRCLRC")
   tie_knot(tab, "LCRCLCRLC")

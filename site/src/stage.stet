@@ -17,7 +17,7 @@ pub fn press_key(event: KeyEvent) {
 }
 
 pub view Stage() {
-  live advice = advice_for(game.attempt)
+  live advice = advice_for(game.attempt, pattern: game.pattern)
 
   <section class="theater" aria-label="The stage">
     <div class="proscenium">
@@ -61,7 +61,7 @@ view Scene() {
       <Sleeper mood={mood_of(game.attempt)}/>
       <Thought/>
       if game.ending is none {
-        <Fan aim={game.attempt.aim()} barred={game.tie.wraps.last()}/>
+        <Fan aim={game.attempt.aim()} barred={game.tie.wraps.last()} wanted={game.planned.first()}/>
       }
       <Necktie attempt={game.attempt}/>
     </svg>

@@ -1,7 +1,7 @@
 // The knot in progress, in figures: its wraps, its cloth and its balance.
 import ./attempt { stirs_to_wake }
 import ./game
-import ./knot { cloth_at, cloth_in, layer_at }
+import ./knot { Region, cloth_at, cloth_in, layer_at }
 import ./pictures/cloth { Cloth, cloth_for }
 import ./tie { Tie, shortest_tail }
 
@@ -12,22 +12,27 @@ pub view Workbench() {
   <section class="workbench" aria-label="This knot">
     <header>
       <h2>"This knot"</h2>
+      if game.pattern is not none {
+        <button class="link" on.click={game.drop_pattern()}>"Stop guiding"</button>
+      }
       <p class="stirs" class.alarmed={@stirs > 0}>"Stirs: {@stirs} of {stirs_to_wake}"</p>
     </header>
-    <Slots tie={game.tie} count={game.occasion.most_wraps}/>
+    <Slots tie={game.tie} count={game.occasion.most_wraps} planned={game.planned}/>
     <Tape tie={game.tie} cloth={@cloth}/>
     <Scales left={cloth_in(game.tie.wraps, :left)} right={cloth_in(game.tie.wraps, :right)}/>
   </section>
 }
 
 // Every wrap that there's cloth for, with its cost, so that a player can plan ahead.
-view Slots(tie: Tie, count: Int) {
+view Slots(tie: Tie, count: Int, planned: [Region]) {
+  shown = tie.wraps + planned
+
   <ol class="slots" aria-label="Wraps">
     for position in 0..count {
       <li class.done={position < tie.wraps.size}>
         <small>{layer_at(position).name}</small>
         <b>
-          if tie.wraps.get(position) is some(region) { {region.letter} }
+          if shown.get(position) is some(region) { {region.letter} }
         </b>
         <small>"{cloth_at(position)} cm"</small>
       </li>

@@ -16,5 +16,6 @@
   text-transform: uppercase;
 }
 .region.barred text { font-size: 16px; letter-spacing: 0.04em; }
+.target { fill: #247553; stroke: #24755355; stroke-width: 18; }
 
 @keyframes cinch { 55% { transform: scale(1.14); } 80% { transform: scale(0.96); } }

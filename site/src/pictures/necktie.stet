@@ -71,8 +71,9 @@ view DazedFace() {
   <path d="M-11 26q4-6 7 0t7 0 7 0" fill="none" stroke-width="3.5"/>
 }
 
-// `aim` is where the end is now, and `barred` is where it last wrapped.
-pub view Fan(aim: Region, barred: Region?) {
+// `aim` is where the end is now, `barred` where it last wrapped, and `wanted` where a pattern goes
+// next.
+pub view Fan(aim: Region, barred: Region?, wanted: Region?) {
   half_turn = (swing.region_degrees / 2.0).to_radians()
   (x, y) = (fan_radius * half_turn.sin(), fan_radius * half_turn.cos())
 
@@ -85,6 +86,7 @@ pub view Fan(aim: Region, barred: Region?) {
       transform="translate(0 {pivot_y}) rotate({-swing.middle_of(region)})"
     >
       <path d="M0 0L{-x} {y}A{fan_radius} {fan_radius} 0 0 0 {x} {y}z"/>
+      if region == wanted { <circle class="target" cy="255" r="22"/> }
       <text y={fan_radius - 18.0}>
         if region == barred { "Just wrapped" } else { {region.label} }
       </text>
