@@ -29,6 +29,8 @@ main { margin: 0 auto; max-width: 1240px; padding: 0 clamp(10px, 2vw, 24px) 48px
 .rank { color: var(--faint); }
 .to-book { color: var(--gold); margin-right: auto; }
 .rank b { color: var(--paper); }
+.options { display: flex; gap: 8px; }
+.options button.small[aria-pressed="true"] { background: var(--paper); color: var(--ink); }
 
 .play { display: grid; gap: 16px; grid-template-columns: minmax(0, 1fr); }
 .aside { display: grid; gap: 16px; grid-template-columns: minmax(0, 1fr); }

@@ -2,6 +2,7 @@ import ./book { Book }
 import ./career { rank_of }
 import ./game
 import ./invitation { Invitation }
+import ./options { Options }
 import ./pictures/cloth { Weaves }
 import ./progress
 import ./promotion { Promotion }
@@ -15,6 +16,7 @@ view Page() {
       <h1>"The Ambitious Necktie"</h1>
       <p class="rank">"Rank: " <b>{rank_of(progress.found)}</b></p>
       <a class="to-book" href="#collection">"Collection: {progress.found.knots.size}"</a>
+      <Options/>
     </header>
     <div class="play">
       <Stage/>

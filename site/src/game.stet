@@ -3,7 +3,9 @@ import ./advice { rest_of }
 import ./attempt { Attempt, Move }
 import ./career { Occasion, dream_of, last_won, occasions_won }
 import ./knot { Knot }
+import ./options
 import ./progress
+import ./sound
 
 // A hidden tab gets no frames, so a longer gap than this is cut short.
 const longest_frame_ms = 100.0
@@ -51,6 +53,8 @@ fn react_to(move: Move) {
     @was_discovery = progress.record(knot)
     if @pattern == knot { drop_pattern() }
   }
+
+  sound.play_move(move, @tie.wraps)
 }
 
 pub fn cancel_press() {
@@ -86,6 +90,7 @@ action announce_promotion() {
   await sleep(150ms)
   cancel_press()
   @promotion = last_won(progress.found)
+  sound.play_fanfare()
 }
 
 pub fn accept_promotion() {
@@ -99,7 +104,7 @@ task keep_swinging {
     now = await Window.next_frame()
     seconds = min(now - last_frame, longest_frame_ms) / 1000.0
     last_frame = now
-    if @attempt.advance(seconds) is some(move) { react_to(move) }
+    if @attempt.advance(seconds, pace: options.pace) is some(move) { react_to(move) }
   }
 }
 

@@ -1,0 +1,23 @@
+import test_tabs { css, wait }
+import ./player { drawn_wraps, open_game, wrap }
+
+with test_tabs
+
+test "a slow swing takes twice as long, and is remembered" {
+  tab = open_game()
+  wait(2850ms)  // This is three quarters of the first tie's swing.
+  expect tab.texts(css(".region.aimed text")) == ["Right"]
+  tab.click("Slow swing")
+  tab.reload()
+  wait(2850ms)
+  expect tab.texts(css(".region.aimed text")) == ["Left"]
+  wait(2850ms)
+  expect tab.texts(css(".region.aimed text")) == ["Right"]
+}
+
+test "after a click on Sound, Space wraps and leaves the sound off" {
+  tab = open_game()
+  tab.click("Sound")
+  wrap(tab, "L")
+  expect drawn_wraps(tab) == "L" and tab.attribute("Sound", "aria-pressed") == "false"
+}
