@@ -1,5 +1,6 @@
 import ./attempt { Attempt, Move }
 import ./career { Occasion }
+import ./catalog { knots_of_size, sizes }
 import ./collection { Collection }
 import ./knot { Knot, Region, parse_wraps }
 
@@ -14,6 +15,14 @@ pub fn collection_of(codes: Str) -> Collection {
   var collection = Collection()
   for code in codes.words() { _ = collection.add(knot_of(code)) }
   collection
+}
+
+pub fn codes_up_to(most_wraps: Int) -> Text {
+  sizes
+    .filter(size => size <= most_wraps)
+    .flat_map(knots_of_size)
+    .map(knot => knot.code())
+    .join(" ")
 }
 
 pub fn tap(edit attempt: Attempt) -> Move? {

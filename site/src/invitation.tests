@@ -1,5 +1,5 @@
 import test_tabs { css, wait }
-import ./catalog { knots_of_size }
+import ./helpers { codes_up_to }
 import ./player { drawn_wraps, open_game, open_game_with, tie_knot, wrap }
 
 with test_tabs
@@ -47,8 +47,7 @@ test "two tabs add to one collection, and a promotion in one leaves the other's 
 
 test "the last knot of the career wins the crown, and play goes on" {
   set_time_limit(120s)
-  earlier = [3, 4, 5, 6, 7, 8].flat_map(knots_of_size).map(knot => knot.code()).join(" ")
-  tab = open_game_with("{earlier} LCLCRCLRC")
+  tab = open_game_with("{codes_up_to(8)} LCLCRCLRC")
   tie_knot(tab, "LCRCLCRLC")
   tab.press("space")
   wait(1s)

@@ -31,7 +31,7 @@ test "the same wraps are one discovery, even after a reload" {
 test "a tuck that slips collects nothing" {
   tab = open_game()
   tie_knot(tab, "LRL")
-  expect tab.count(css(".knot-card")) == 0 and tab.stored_keys(:local).is_empty()
+  expect tab.count(css(".knot-card")) == 0 and tab.stored_keys(:local) == ["sound"]
 }
 
 test "a damaged save doesn't stop the game" {

@@ -1,4 +1,4 @@
-import test_tabs { css, wait }
+import test_tabs { css, open_tab, wait }
 import ./player { drawn_wraps, open_game, wrap }
 
 with test_tabs
@@ -16,7 +16,7 @@ test "a slow swing takes twice as long, and is remembered" {
 }
 
 test "after a click on Sound, Space wraps and leaves the sound off" {
-  tab = open_game()
+  tab = open_tab("/")
   tab.click("Sound")
   wrap(tab, "L")
   expect drawn_wraps(tab) == "L" and tab.attribute("Sound", "aria-pressed") == "false"

@@ -1,19 +1,21 @@
 // Plays the page as a person would, by watching the swing.
 import json
-import test_tabs { BrowserTab, css, open_blank_tab, open_tab, wait }
+import test_tabs { BrowserTab, css, open_blank_tab, wait }
 import ./helpers { collection_of, wraps_of }
 import ./knot { Region }
 
-pub fn open_game() -> BrowserTab {
-  tab = open_tab("/")
-  tab.set_frame_rate(12)
-  tab
-}
+pub fn open_game() -> BrowserTab { load(open_blank_tab()) }
 
 // Opens the page with these knots already collected.
 pub fn open_game_with(codes: Str) -> BrowserTab {
   tab = open_blank_tab()
   tab.store(:local, "collection", json.encode(collection_of(codes)))
+  load(tab)
+}
+
+// The sound starts off, since a test that plays any has to move to Chromium, which is much slower.
+fn load(tab: BrowserTab) -> BrowserTab {
+  tab.store(:local, "sound", "false")
   tab.visit("/")
   tab.set_frame_rate(12)
   tab

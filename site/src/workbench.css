@@ -11,9 +11,9 @@ h2 { font-size: 1.3rem; }
 p { color: var(--faint); font-variant-numeric: tabular-nums; }
 .alarmed { color: #ff9d94; font-weight: 700; }
 
-.slots { display: flex; gap: 4px; list-style: none; margin: 0; padding: 0; }
+.slots { container-type: inline-size; display: flex; gap: 3px; list-style: none; margin: 0; padding: 0; }
 .slots li { display: grid; flex: 1; gap: 2px; margin: 0; min-width: 0; text-align: center; }
-.slots small { color: var(--faint); font-size: 11px; white-space: nowrap; }
+.slots small { color: var(--faint); font-size: min(11px, 3.3cqw); white-space: nowrap; }
 .slots b { border: 1px dashed #6770ad; border-radius: 7px; color: #7fd6ac; font-size: 1.15rem; height: 36px; line-height: 34px; }
 .slots .done b { background: var(--paper); border-color: transparent; color: var(--ink); }
 
