@@ -19,17 +19,19 @@
 
 body { background: var(--night); }
 h1, h2, h3, p { margin: 0; }
-button:not(.plain, .primary, .link) { background: #2d3466; }
-button:not(.plain, .primary, .link):hover { background: #3c4485; }
+button.small:not(.primary) { background: #2d3466; }
+button.small:not(.primary):hover { background: #3c4485; }
 h1, h2, h3 { font-family: var(--font-heading); letter-spacing: 0; }
 
 main { margin: 0 auto; max-width: 1240px; padding: 0 clamp(10px, 2vw, 24px) 48px; }
+main > section > h2 { color: var(--gold); font-size: 1.8rem; font-style: italic; }
+
 .masthead { align-items: center; display: flex; flex-wrap: wrap; gap: 6px 16px; padding: 14px 0; }
 .masthead h1 { color: var(--gold); font-size: clamp(1.5rem, 3vw, 2.1rem); font-style: italic; }
 .rank { color: var(--faint); }
-.to-book { color: var(--gold); margin-right: auto; }
+.masthead a { color: var(--gold); }
 .rank b { color: var(--paper); }
-.options { display: flex; gap: 8px; }
+.options { display: flex; gap: 8px; margin-left: auto; }
 .options button.small[aria-pressed="true"] { background: var(--paper); color: var(--ink); }
 
 .play { display: grid; gap: 16px; grid-template-columns: minmax(0, 1fr); }

@@ -17,7 +17,7 @@ fn quickest_finish(wraps: [Region]) -> List<Region> {
 
 fn next_step(tie: Tie) -> Text {
   if tie.wraps.is_empty() {
-    return "Click, tap or press Space to wrap the tie where it's swinging."
+    return "Click, tap or press Space to wrap the tie where it's swinging. Don't wake him."
   }
 
   finish = quickest_finish(tie.wraps)

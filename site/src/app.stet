@@ -1,6 +1,7 @@
 import ./book { Book }
 import ./career { rank_of }
 import ./game
+import ./house_rules { HouseRules }
 import ./invitation { Invitation }
 import ./options { Options }
 import ./pictures/cloth { Weaves }
@@ -15,7 +16,8 @@ view Page() {
     <header id="top" class="masthead">
       <h1>"The Ambitious Necktie"</h1>
       <p class="rank">"Rank: " <b>{rank_of(progress.found)}</b></p>
-      <a class="to-book" href="#collection">"Collection: {progress.found.knots.size}"</a>
+      <a href="#collection">"Collection: {progress.found.knots.size}"</a>
+      <a href="#rules">"Rules"</a>
       <Options/>
     </header>
     <div class="play">
@@ -23,6 +25,7 @@ view Page() {
       <div class="aside"><Workbench/><Invitation/></div>
     </div>
     <Book/>
+    <HouseRules/>
     if game.promotion is some(won) {
       <Promotion won={won} on.close={game.accept_promotion()}/>
     }

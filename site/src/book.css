@@ -1,7 +1,6 @@
 .book { display: grid; gap: 6px; grid-template-columns: minmax(0, 1fr); padding-top: 28px; }
-h2 { color: var(--gold); font-size: 1.8rem; font-style: italic; }
 .tally, small { color: var(--faint); }
-.book :global([role="tabpanel"]) { min-height: 260px; }
+.book :global([role="tabpanel"]) { min-height: 230px; padding-top: 8px; }
 
 .locked {
   border: 1px dashed var(--line);

@@ -12,7 +12,7 @@ pub view Invitation() {
     <h2>{game.occasion.title}</h2>
     <p class="terms">
       if @is_crowned {
-        "Every dream has come true. Now for the rest of the collection."
+        "Every dream has come true. Long may you swing."
       } else {
         "Meet the dress code, and rise to {game.occasion.reward()}."
       }

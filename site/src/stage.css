@@ -15,7 +15,7 @@
 
 .stage svg { display: block; height: auto; max-height: max(260px, 100svh - 170px); width: 100%; }
 
-.theater { background: var(--panel); border-radius: 14px; display: grid; grid-template-rows: auto 1fr; }
+.theater { align-self: start; background: var(--panel); border-radius: 14px; }
 .prompt { align-items: center; display: flex; gap: 12px; min-height: 68px; padding: 4px 18px; }
 .advice { color: var(--paper); flex: 1; font: clamp(1rem, 1.7vw, 1.25rem) / 1.2 var(--font-heading); }
 

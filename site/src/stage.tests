@@ -93,3 +93,13 @@ test "the advice says when the cloth has run out, and Untie gives Space back to 
   wrap(tab, "C")
   expect drawn_wraps(tab) == "C"
 }
+
+test "leaving the tab in the middle of a press drops the press" {
+  tab = open_game()
+  tab.key_down("space")
+  tab.hide()
+  tab.show()
+  wait(1s)
+  tab.key_up("space")
+  expect mood(tab) == "peaceful" and drawn_wraps(tab) == ""
+}
