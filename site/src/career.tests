@@ -22,3 +22,9 @@ test "the interview needs all three of its demands" {
   expect rank_of(collection_of("LRC LRLC CLRC")) == "Junior Clerk"
   expect dream_of(collection_of("LRC LRLC CLRC")) == :board_meeting
 }
+
+test "the best symmetry is the highest among knots of just that size" {
+  knots = collection_of("LRLC CLRC RLRC LRCRLC").knots
+  expect best_symmetry(knots, 4) == 80
+  expect best_symmetry(knots, 5) is none
+}

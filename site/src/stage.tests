@@ -103,3 +103,15 @@ test "leaving the tab in the middle of a press drops the press" {
   tab.key_up("space")
   expect mood(tab) == "peaceful" and drawn_wraps(tab) == ""
 }
+
+test "the last wrap's region is barred, and a ring fills during a long press" {
+  tab = open_game()
+  wrap(tab, "LR")
+  expect tab.texts(css(".region text")) == ["Left", "Center", "Just wrapped"]
+  expect tab.count(css(".ring")) == 0
+  tab.key_down("space")
+  wait(300ms)
+  expect tab.count(css(".ring")) == 1
+  wait(400ms)
+  expect tab.count(css(".ring")) == 0
+}
