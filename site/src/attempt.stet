@@ -61,7 +61,7 @@ pub fn Attempt.press(edit self) {
 pub fn Attempt.cancel_press(edit self) { @held = none }
 
 pub fn Attempt.release(edit self) -> Move? {
-  claim if old @ending() is not none { result is none }
+  claim if old @ending() is not none { result is none and @ending() is not none }
   claim if result is some(:wrapped(region)) {
     @tie.wraps == old @tie.wraps + [region]
   } else {
@@ -84,7 +84,8 @@ pub fn Attempt.release(edit self) -> Move? {
 // Lets time pass, and tries the tuck if that makes the press a long one. `pace` scales the swing's
 // speed.
 pub fn Attempt.advance(edit self, seconds: F64, pace: F64 = 1.0) -> Move? {
-  claim if old @ending() is not none { result is none }
+  claim if old @ending() is not none { result is none and @ending() is not none }
+  claim if result is some(:tucked(knot)) { knot.wraps == @tie.wraps }
   claim identical(@tie, old @tie)
 
   is_resting = @rest_left > 0.0
