@@ -6,6 +6,21 @@ with test_tabs
 
 fn mood(tab: BrowserTab) -> Text? { tab.attribute(css(".sleeper"), "data-mood") }
 
+// How far an element is drawn turned to the right, in degrees.
+fn drawn_angle(tab: BrowserTab, selector: Str) -> F64 {
+  transform = tab.attribute(css(selector), "transform") else panic("{selector} has no transform")
+  degrees = transform.strip_prefix("translate(0 34) rotate(")?.strip_suffix(")")?.to_float()
+  -(degrees else panic("{selector} doesn't turn about the pivot: {transform}"))
+}
+
+// How far the lit slice reaches on each side of its middle, read from its outline's first corner.
+fn lit_half_width(tab: BrowserTab) -> F64 {
+  outline = tab.attribute(css(".region.aimed path"), "d") else panic("no slice is lit")
+  corner = outline.cut('A').0.strip_prefix("M0 0L") else panic("{outline} isn't a slice")
+  numbers = corner.words().list().filter_map(word => word.to_float())
+  (numbers[0] / numbers[1]).atan().to_degrees().abs()
+}
+
 test "presses wrap over and under, a long one tucks, and the next begins again" {
   tab = open_game()
   wrap(tab, "LRC")
@@ -26,6 +41,31 @@ test "the end and the lit region are on the side of the screen that they're name
     box = tab.bounding_box(css(part))
     expect (box.x + box.width / 2.0 - stage.x - stage.width / 2.0).sign() == sign
   }
+}
+
+test "all through a swing, the end is drawn inside the one slice that's lit" {
+  tab = open_game()
+  tab.set_frame_rate(50)
+  expect lit_half_width(tab).round() == 20.0
+  for _ in 0..190 {
+    wait(20ms)
+    expect tab.count(css(".region.aimed")) == 1
+    expect (drawn_angle(tab, ".blade") - drawn_angle(tab, ".region.aimed")).abs() <= 20.0
+  }
+}
+
+test "a press within two degrees of an edge wraps on the side of it where the end is drawn" {
+  (angle, code) = each((-21.0, "L"), (-19.0, "C"), (19.0, "C"), (21.0, "R"))
+  tab = open_game()
+  tab.set_frame_rate(50)
+  for _ in 0..190 {
+    if (drawn_angle(tab, ".blade") - angle).abs() < 1.0 { break }
+    wait(20ms)
+  }
+
+  expect (drawn_angle(tab, ".blade") - angle).abs() < 1.0
+  tab.press("space")
+  expect drawn_wraps(tab) == code
 }
 
 test "a repeat and two slipped tucks wake the owner" {

@@ -15,6 +15,14 @@ pub fn angle_at(cycle: F64) -> F64 { -widest_degrees * (cycle * tau).sin() }
 pub fn speed_at(cycle: F64) -> F64 { -(cycle * tau).cos() }
 
 pub fn region_at(angle: F64) -> Region {
+  claim (result == :left) == (angle < -20.0)
+  claim (result == :right) == (angle > 20.0)
+
+  // Anywhere on the fan, the end is inside the slice that's drawn for its region.
+  claim if -60.0 <= angle <= 60.0 {
+    middle_of(result) - region_degrees / 2.0 <= angle <= middle_of(result) + region_degrees / 2.0
+  }
+
   if angle < -region_degrees / 2.0 { return :left }
   if angle > region_degrees / 2.0 { :right } else { :center }
 }
