@@ -1,6 +1,6 @@
 // One try at a knot. This turns presses and passing time into wraps and tucks.
 import ./career { Occasion }
-import ./knot { Knot, Region }
+import ./knot { Knot, Region, can_hold_tuck }
 import ./swing
 import ./tie { Tie }
 
@@ -45,7 +45,12 @@ pub fn Attempt.angle(self) -> F64 { swing.angle_at(@cycle) }
 
 pub fn Attempt.speed(self) -> F64 { swing.speed_at(@cycle) }
 
-pub fn Attempt.aim(self) -> Region { swing.region_at(@angle()) }
+pub fn Attempt.aim(self) -> Region {
+  claim (result == :left) == (@angle() < -20.0)
+  claim (result == :right) == (@angle() > 20.0)
+
+  swing.region_at(@angle())
+}
 
 // How near the press is to being a long one, from 0 to 1.
 pub fn Attempt.press_progress(self) -> F64 { (@held?.seconds else 0.0) / long_press_seconds }
@@ -55,12 +60,37 @@ pub fn Attempt.move_progress(self) -> F64 { 1.0 - @rest_left / rest_seconds }
 
 // The swing stops for as long as a press lasts, so a wrap goes where the press began.
 pub fn Attempt.press(edit self) {
+  spec fresh = Press { seconds: 0.0, may_wrap: old @rest_left == 0.0 }
+  claim identical(self, Attempt { ..old self, held: (old @held) else fresh })
+
   if @held is none { @held = Press { may_wrap: @rest_left == 0.0 } }
 }
 
-pub fn Attempt.cancel_press(edit self) { @held = none }
+pub fn Attempt.cancel_press(edit self) {
+  claim identical(self, Attempt { ..old self, held: none })
+
+  @held = none
+}
+
+// A move uses up its press, and begins a rest.
+spec fn Attempt.has_just_made(self, move: Move) -> Bool {
+  @last_move == move and @held is none and @rest_left == 0.4
+}
 
 pub fn Attempt.release(edit self) -> Move? {
+  spec aim = old @aim()
+  spec has_room = old @tie.can_wrap()
+  spec is_repeat = old @tie.wraps.last() == aim
+  claim (result is not none) == (old @ending() is none and (old @held)?.may_wrap == true)
+  claim match result {
+    some(:wrapped(region)) => region == aim and has_room and not is_repeat
+    some(:repeated(region)) => region == aim and has_room and is_repeat
+    some(:too_short) => not has_room
+    some(:slipped | :tucked(_)) => false
+    none => identical(self, Attempt { ..old self, held: none })
+  }
+
+  claim if result is some(move) { @has_just_made(move) and identical(@cycle, old @cycle) }
   claim if old @ending() is not none { result is none and @ending() is not none }
   claim if result is some(:wrapped(region)) {
     @tie.wraps == old @tie.wraps + [region]
@@ -84,6 +114,24 @@ pub fn Attempt.release(edit self) -> Move? {
 // Lets time pass, and tries the tuck if that makes the press a long one. `pace` scales the swing's
 // speed.
 pub fn Attempt.advance(edit self, seconds: F64, pace: F64 = 1.0) -> Move? {
+  spec is_long_press = old @held is some(press) and press.seconds + seconds >= 0.55
+  claim (result is not none) == (old @ending() is none and is_long_press)
+  claim match result {
+    some(:tucked(_)) => can_hold_tuck(@tie.wraps)
+    some(:slipped) => not can_hold_tuck(@tie.wraps)
+    some(:wrapped(_) | :repeated(_) | :too_short) => false
+    none => @last_move == old @last_move and @held?.may_wrap == (old @held)?.may_wrap
+  }
+
+  claim if result is some(move) { @has_just_made(move) }
+
+  // A press that goes on keeps count of its time.
+  claim if old @ending() is none and old @held is some(before) and @held is some(after) {
+    identical(after.seconds, before.seconds + seconds)
+  }
+
+  // The end never moves away from where a press began, or during a rest.
+  claim if old @held is not none or old @rest_left > 0.0 { identical(@cycle, old @cycle) }
   claim if old @ending() is not none { result is none and @ending() is not none }
   claim if result is some(:tucked(knot)) { knot.wraps == @tie.wraps }
   claim identical(@tie, old @tie)

@@ -38,6 +38,32 @@ test "the second half of a double click is ignored" {
   expect attempt.stirs == 0
 }
 
+test "a press becomes a long one at 0.55 s, and pressing again doesn't start it over" {
+  var attempt = Attempt(:interview)
+  attempt.press()
+  expect attempt.advance(0.275) is none and attempt.press_progress() == 0.5
+  attempt.press()
+  expect attempt.advance(0.27) is none
+  expect attempt.advance(0.01) == :slipped
+}
+
+test "the swing rests for 0.4 s after a move, and then a press counts again" {
+  var attempt = attempt_after("C")
+  _ = attempt.advance(0.39)
+  expect tap(edit attempt) is none and attempt.angle() == 0.0
+  _ = attempt.advance(0.02)
+  _ = attempt.advance(0.0001)
+  expect attempt.angle() < 0.0
+  expect tap(edit attempt) == :repeated(:center)
+}
+
+test "a short press that begins in a rest is ignored, even if it outlasts the rest" {
+  var attempt = attempt_after("C")
+  attempt.press()
+  expect attempt.advance(0.5) is none
+  expect attempt.release() is none
+}
+
 test "a canceled press neither wraps nor tucks" {
   var attempt = Attempt(:interview)
   attempt.press()

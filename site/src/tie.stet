@@ -39,7 +39,11 @@ pub fn Tie.knotted(self) -> Int {
 
 fn Tie.next_cloth(self) -> Int { cloth_at(@wraps.size) }
 
-pub fn Tie.can_wrap(self) -> Bool { @tail - @next_cloth() >= shortest_tail }
+pub fn Tie.can_wrap(self) -> Bool {
+  claim result == (knot_cloth(@wraps.size) + cloth_at(@wraps.size) + 20 <= @length)
+
+  @tail - @next_cloth() >= shortest_tail
+}
 
 pub fn Tie.wrap(edit self, region: Region) -> WrapResult {
   spec has_room = old @tail - cloth_at(old @wraps.size) >= shortest_tail
