@@ -29,12 +29,26 @@ pub type Attempt {
   claim @tie.length == @occasion.length
   // The knot that's awarded is the one that was wrapped.
   claim if @last_move is some(:tucked(knot)) { knot.wraps == @tie.wraps }
+  // Nothing follows the third stir, so no knot is won from an owner who's awake.
+  claim 0 <= @stirs <= 3
+  claim if @last_move is some(:tucked(_)) { @stirs < 3 }
 
 pub fn Attempt.new(occasion: Occasion) -> Attempt {
+  claim result.occasion == occasion and result.tie.wraps.is_empty() and result.stirs == 0
+  claim result.ending() is none and result.held is none
+
   Attempt { occasion, tie: Tie(occasion.length) }
 }
 
 pub fn Attempt.ending(self) -> Ending? {
+  spec can_go_on = @tie.can_wrap() or can_hold_tuck(@tie.wraps)
+  claim match result {
+    some(:tied(knot)) => @last_move == :tucked(knot)
+    some(:woken) => @stirs == 3
+    some(:out_of_cloth) => @stirs < 3 and not can_go_on
+    none => @stirs < 3 and can_go_on and @last_move is not some(:tucked(_))
+  }
+
   if @last_move is some(:tucked(knot)) { return :tied(knot) }
   if @stirs >= stirs_to_wake { return :woken }
   if not @tie.can_wrap() and @tie.tuck() is none { return :out_of_cloth }
@@ -91,6 +105,7 @@ pub fn Attempt.release(edit self) -> Move? {
   }
 
   claim if result is some(move) { @has_just_made(move) and identical(@cycle, old @cycle) }
+  claim @stirs == old @stirs + (if result is some(:repeated(_)) { 1 } else { 0 })
   claim if old @ending() is not none { result is none and @ending() is not none }
   claim if result is some(:wrapped(region)) {
     @tie.wraps == old @tie.wraps + [region]
@@ -124,6 +139,7 @@ pub fn Attempt.advance(edit self, seconds: F64, pace: F64 = 1.0) -> Move? {
   }
 
   claim if result is some(move) { @has_just_made(move) }
+  claim @stirs == old @stirs + (if result is some(:slipped) { 1 } else { 0 })
 
   // A press that goes on keeps count of its time.
   claim if old @ending() is none and old @held is some(before) and @held is some(after) {
@@ -151,6 +167,8 @@ pub fn Attempt.advance(edit self, seconds: F64, pace: F64 = 1.0) -> Move? {
 }
 
 fn Attempt.try_tuck(edit self) -> Move {
+  proved require @stirs < stirs_to_wake
+
   @held = none
   move: Move = if @tie.tuck() is some(knot) { :tucked(knot) } else { :slipped }
   @record(move)
@@ -158,6 +176,7 @@ fn Attempt.try_tuck(edit self) -> Move {
 }
 
 fn Attempt.record(edit self, move: Move) {
+  proved require @stirs < stirs_to_wake
   proved require if move is :tucked(knot) { knot.wraps == @tie.wraps }
 
   if move is :repeated(_) | :slipped { @stirs += 1 }

@@ -1,4 +1,4 @@
-import ./helpers { attempt_after, knot_of, tap, wraps_of }
+import ./helpers { attempt_after, knot_of, tap, wrap_each, wraps_of }
 
 fn hold(edit attempt: Attempt) -> Move? {
   attempt.press()
@@ -30,6 +30,19 @@ test "a repeat and a slipped tuck each stir the owner, and the third stir wakes 
   expect attempt.tie.wraps == wraps_of("LR") and attempt.ending() is none
   expect hold(edit attempt) == :slipped
   expect attempt.ending() == :woken
+}
+
+test "neither good wraps nor time take a stir away" {
+  var attempt = Attempt(:interview)
+  expect hold(edit attempt) == :slipped and hold(edit attempt) == :slipped
+  _ = attempt.advance(3600.0)
+  wrap_each(edit attempt, "LRC")
+  expect attempt.stirs == 2 and attempt.ending() is none
+
+  // The third stir loses the knot, although a tuck would have held.
+  _ = attempt.advance(0.4)
+  expect tap(edit attempt) == :repeated(:center)
+  expect hold(edit attempt) is none and attempt.ending() == :woken
 }
 
 test "the second half of a double click is ignored" {

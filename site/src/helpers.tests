@@ -31,12 +31,15 @@ pub fn tap(edit attempt: Attempt) -> Move? {
 }
 
 // Waits for the swing to reach each region in turn, and wraps there.
-pub fn attempt_after(code: Str, occasion: Occasion = :interview) -> Attempt {
-  var attempt = Attempt(occasion)
+pub fn wrap_each(edit attempt: Attempt, code: Str) {
   for region in wraps_of(code) {
     while attempt.aim() != region { _ = attempt.advance(0.05) }
     expect tap(edit attempt) == :wrapped(region)
   }
+}
 
+pub fn attempt_after(code: Str, occasion: Occasion = :interview) -> Attempt {
+  var attempt = Attempt(occasion)
+  wrap_each(edit attempt, code)
   attempt
 }
