@@ -12,6 +12,8 @@ pub type Layer = over | under
 
 // Positions count from 0, so a knot begins with a wrap over.
 pub fn layer_at(position: Size) -> Layer {
+  claim if position == 0 { result == :over }
+
   if position % 2 == 0 { :over } else { :under }
 }
 
@@ -22,6 +24,7 @@ pub proof fn each_wrap_turns_over_and_uses_more(position: Size, next: Size) {
   require next == position + 1
   claim layer_at(next) != layer_at(position)
   claim cloth_at(next) > cloth_at(position) > 0
+  claim cloth_at(0) == 6 and cloth_at(next) == cloth_at(position) + 2
 }
 
 pub fn has_no_repeat(wraps: [Region]) -> Bool {
@@ -73,13 +76,23 @@ pub fn parse_wraps(code: Str) -> List<Region>? {
   wraps
 }
 
+// Each wrap adds its cloth to its own region, and to no other.
+pub spec fn region_cloth(wraps: [Region], region: Region) -> Int {
+  last = wraps.last() else return 0
+  earlier = wraps[..wraps.size - 1]
+  region_cloth(earlier, region) + (if last == region { 6 + 2 * earlier.size } else { 0 })
+}
+
 // The centimeters that have been wrapped in one region.
 pub fn cloth_in(wraps: [Region], region: Region) -> Int {
+  claim result == region_cloth(wraps, region)
   claim result >= 0
   claim if wraps.has(region) { result > 0 }
 
   var total = 0
   for position, wrapped in wraps {
+    invariant total == region_cloth(wraps[..position], region)
+
     if wrapped == region { total += cloth_at(position) }
   }
 
@@ -88,6 +101,9 @@ pub fn cloth_in(wraps: [Region], region: Region) -> Int {
 
 // The cloth on the lighter side, as a percentage of that on the heavier one, rounded down.
 pub fn Knot.symmetry(self) -> Int {
+  spec lighter = min(cloth_in(@wraps, :left), cloth_in(@wraps, :right))
+  spec heavier = max(cloth_in(@wraps, :left), cloth_in(@wraps, :right))
+  claim result * heavier <= 100 * lighter < (result + 1) * heavier
   claim 0 <= result <= 100
   claim (result == 100) == (cloth_in(@wraps, :left) == cloth_in(@wraps, :right))
 

@@ -1,3 +1,4 @@
+import ./catalog { knots_of_size }
 import ./helpers { knot_of, wraps_of }
 
 test "a knot ends with each side and then the center" {
@@ -16,6 +17,13 @@ test "symmetry weighs the cloth on each side, and not the number of wraps" {
   expect knot_of("LRLC").symmetry() == 50     // That's 6 + 10 against 8.
   expect knot_of("LCRCRLC").symmetry() == 91  // That's 6 + 16 against 10 + 14.
   expect knot_of("LRCRLC").symmetry() == 100  // That's 6 + 14 against 8 + 12.
+}
+
+test "a knot and its mirror image are equally symmetrical" {
+  for knot in knots_of_size(each(3..=9)) {
+    mirrored = knot.wraps.map(region => Region.all[2 - Int(region)])
+    expect Knot.from_wraps(mirrored)?.symmetry() == knot.symmetry()
+  }
 }
 
 test "each rating begins where it should" {

@@ -1,5 +1,5 @@
 // A tie that's being knotted. Lengths are whole centimeters, so none is lost to rounding.
-import ./knot { Knot, Region, can_hold_tuck, cloth_at }
+import ./knot { Knot, Region, can_hold_tuck, cloth_at, region_cloth }
 
 // A wrap has to leave this much hanging, or there would be nothing to tuck.
 pub const shortest_tail = 20
@@ -10,6 +10,15 @@ pub type WrapResult = wrapped | same_region | too_short
 // The cloth in a knot of so many wraps, added up one wrap at a time.
 spec fn knot_cloth(count: Size) -> Int {
   if count == 0 { 0 } else { knot_cloth(count - 1) + cloth_at(count - 1) }
+}
+
+// The scales and the tape measure agree: each centimeter of the knot is in just one region.
+pub proof fn the_regions_share_the_knot(wraps: [Region], count: Size) {
+  require count == wraps.size
+  claim region_cloth(wraps, :left) + region_cloth(wraps, :center) + region_cloth(wraps, :right)
+    == knot_cloth(count)
+
+  if count > 0 { the_regions_share_the_knot(wraps[..count - 1], count - 1) }
 }
 
 pub type Tie {
