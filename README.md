@@ -7,6 +7,15 @@ A one-button game. A necktie dreams of promotion, and practices on its sleeping 
 - Each finished knot is drawn, named and rated. There are 254, of which 14 are real classics such as the Windsor. Choose a missing one in the collection to be guided through it.
 - Meet an occasion's dress code, and you're promoted to a longer and finer cloth. There are six, from a job interview to a coronation.
 
+| Occasion | Tie | Knots to collect | Classic to tie | Symmetry to reach |
+|-|-|-|-|-|
+| Job interview | 60 cm | 3 | Four-in-Hand | 80% with 4 wraps |
+| Board meeting | 80 cm | 6 | Pratt | 80% with 5 wraps |
+| Society wedding | 100 cm | 10 | Half-Windsor | 83% with 6 wraps |
+| Opera | 120 cm | 14 | St Andrew | 90% with 7 wraps |
+| State banquet | 140 cm | 18 | Windsor | 92% with 8 wraps |
+| Coronation | 160 cm | 22 | Balthus | 100% with 9 wraps |
+
 The browser keeps the collection. "Slow swing" halves the speed, at no cost.
 
 It's HTML and SVG, written in Stet, whose pages are experimental. It has only been tried in Chromium, and you need to see the swing to play.

@@ -27,6 +27,14 @@ pub table dress_code(occasion: Occasion) -> List<Demand> {
 }
 
 pub fn Demand.is_met(self, knots: [Knot]) -> Bool {
+  claim result == match self {
+    :count(count) => count <= knots.size
+    :classic(classic) => any knot in knots { knot.code() == classic.code }
+    :symmetry(wraps, percent) => any knot in knots {
+      knot.wraps.size == wraps and percent <= knot.symmetry()
+    }
+  }
+
   match self {
     :count(count) => knots.size >= count
     :classic(classic) => knots.any(knot => knot.code() == classic.code)
@@ -36,10 +44,25 @@ pub fn Demand.is_met(self, knots: [Knot]) -> Bool {
 }
 
 pub fn best_symmetry(knots: [Knot], wraps: Int) -> Int? {
+  claim every knot in knots {
+    if knot.wraps.size == wraps { result is some(best) and knot.symmetry() <= best }
+  }
+
+  claim if result is some(best) {
+    any knot in knots { knot.wraps.size == wraps and knot.symmetry() == best }
+  }
+
   knots.filter(knot => knot.wraps.size == wraps).map(knot => knot.symmetry()).max()
 }
 
 fn is_dressed_for(occasion: Occasion, knots: [Knot]) -> Bool {
+  claim result == every demand in dress_code(occasion) { demand.is_met(knots) }
+
+  // No occasion is won without using the whole of its own tie.
+  claim if result {
+    any knot in knots { knot.wraps.size == occasion.most_wraps }
+  }
+
   dress_code(occasion).all(demand => demand.is_met(knots))
 }
 
@@ -59,6 +82,8 @@ pub proof fn a_discovery_never_demotes(before: [Knot], after: [Knot], discovery:
 
 // The occasion that the tie is working toward. Once it has won them all, it stays at the last.
 pub fn dream_of(collection: Collection) -> Occasion {
+  claim Int(result) == min(occasions_won(collection.knots), Occasion.all.size - 1)
+
   Occasion.all.get(occasions_won(collection.knots)) else :coronation
 }
 
@@ -68,6 +93,8 @@ pub fn Occasion.next(self) -> Occasion? { Occasion.all.get(Int(self) + 1) }
 pub fn Occasion.reward(self) -> Str { @next()?.rank else "Sovereign" }
 
 pub fn last_won(collection: Collection) -> Occasion? {
+  claim occasions_won(collection.knots) == (if result is some(won) { Int(won) + 1 } else { 0 })
+
   Occasion.all.get(occasions_won(collection.knots) - 1)
 }
 

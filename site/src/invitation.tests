@@ -15,6 +15,26 @@ test "the dress code shows how far the collection has got" {
   expect tab.texts(css(".rank b")) == ["Applicant"]
 }
 
+test "each occasion shows its own rank, tie and dress code" {
+  (wraps, rank, length, count, classic, percent) = each(
+    (4, "Applicant", 60, 3, "Four-in-Hand LRLC", 80),
+    (5, "Junior Clerk", 80, 6, "Pratt LCLRC", 80),
+    (6, "Manager", 100, 10, "Half-Windsor LRCLRC", 83),
+    (7, "Director", 120, 14, "St Andrew LRLCRLC", 90),
+    (8, "Tycoon", 140, 18, "Windsor LCRLCRLC", 92),
+    (9, "Ambassador", 160, 22, "Balthus LCRCLCRLC", 100),
+  )
+  codes = codes_up_to(wraps - 1)
+  tab = open_game_with(codes)
+  expect tab.texts(css(".rank b")) == [rank] and tab.count(css(".slots li")) == wraps
+  expect tab.has_text(css(".lengths"), "tail {length} cm = {length} cm")
+  expect tab.texts(css(".invitation li p")) == [
+    "Collect {count} different knots {codes.words().list().size} so far",
+    "Tie the {classic}",
+    "Reach {percent}% symmetry with {wraps} wraps Balance the cloth on the left and right",
+  ]
+}
+
 test "meeting it brings one promotion, and a longer tie" {
   tab = open_game_with("LRC LRLC")
   tie_knot(tab, "CRLC")

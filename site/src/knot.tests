@@ -11,6 +11,10 @@ test "any other ending, or a repeat, isn't a knot" {
   expect Knot.from_wraps(wraps_of(code)) is none
 }
 
+test "every knot's code reads back as that knot, so no other can pass for a classic" {
+  for knot in knots_of_size(each(3..=9)) { expect Knot.from_code(knot.code()) == knot }
+}
+
 test "symmetry weighs the cloth on each side, and not the number of wraps" {
   expect knot_of("LRC").symmetry() == 75  // That's 6 cm against 8.
   expect knot_of("RLC").symmetry() == 75
