@@ -1,5 +1,5 @@
 // One try at a knot. This turns presses and passing time into wraps and tucks.
-import ./career { Occasion }
+import ./career { Occasion, fits_a_tie }
 import ./knot { Knot, Region, can_hold_tuck }
 import ./swing
 import ./tie { Tie }
@@ -29,6 +29,11 @@ pub type Attempt {
   claim @tie.length == @occasion.length
   // The knot that's awarded is the one that was wrapped.
   claim if @last_move is some(:tucked(knot)) { knot.wraps == @tie.wraps }
+  // There's cloth for just the wraps that the occasion promises.
+  claim @tie.wraps.size <= @occasion.most_wraps
+  claim @tie.can_wrap() == (@tie.wraps.size < @occasion.most_wraps)
+  // No knot that's won could get the player's save set aside as too long.
+  claim if @last_move is some(:tucked(knot)) { fits_a_tie(knot) }
   // Nothing follows the third stir, so no knot is won from an owner who's awake.
   claim 0 <= @stirs <= 3
   claim if @last_move is some(:tucked(_)) { @stirs < 3 }

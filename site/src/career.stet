@@ -102,6 +102,12 @@ pub fn rank_of(collection: Collection) -> Text {
   last_won(collection)?.reward() else Occasion.interview.rank
 }
 
+pub fn fits_a_tie(knot: Knot) -> Bool {
+  claim result == (knot.wraps.size <= 9)
+
+  Occasion.all.any(occasion => occasion.most_wraps >= knot.wraps.size)
+}
+
 pub fn first_with_room_for(wraps: Int) -> Occasion {
   Occasion.all.first_where(occasion => occasion.most_wraps >= wraps)
     else panic("no tie is that long")

@@ -9,6 +9,8 @@ pub type WrapResult = wrapped | same_region | too_short
 
 // The cloth in a knot of so many wraps, added up one wrap at a time.
 spec fn knot_cloth(count: Size) -> Int {
+  claim result == count * (count + 5)
+
   if count == 0 { 0 } else { knot_cloth(count - 1) + cloth_at(count - 1) }
 }
 

@@ -1,0 +1,83 @@
+import test_tabs { BrowserTab, css }
+import ./helpers { codes_up_to }
+import ./player { open_game, open_game_with, tie_knot }
+
+with test_tabs
+
+const oriental = `{"wraps":["left","right","center"]}`
+const mirror_image = `{"wraps":["right","left","center"]}`
+
+fn save_of(knots: [Str]) -> Text { `{"knots":[` + knots.join(",") + "]}" }
+
+fn open_save(text: Str) -> BrowserTab {
+  tab = open_game()
+  tab.store(:local, "collection", text)
+  tab.reload()
+  tab
+}
+
+test "a sound save is added to in order, and isn't set aside" {
+  tab = open_save(save_of([mirror_image]))
+  tie_knot(tab, "LRC")
+  expect tab.stored(:local, "collection") == save_of([mirror_image, oriental])
+  expect tab.stored(:local, "collection.unread") is none
+}
+
+test "a save of all 254 knots is read whole" {
+  tab = open_game_with(codes_up_to(9))
+  expect tab.texts(css(".tally")) == ["You've found 254 of the 254 knots."]
+}
+
+test "a save that breaks a rule is left alone until the next knot, and then set aside whole" {
+  flaw = each(
+    mirror_image,  // This is a second discovery of the same wraps.
+    `{"wraps":["left","left","right","center"]}`,
+    `{"wraps":["left","center","right","center"]}`,
+    `{"wraps":["left","right","left","right","left","right","left","right","left","center"]}`,
+    `{"wraps":["up","left","right","center"]}`,
+    `{"wraps":["le`,
+  )
+  damaged = save_of([mirror_image, flaw])
+  tab = open_save(damaged)
+  expect tab.is_visible("Collection: 0") and tab.stored(:local, "collection") == damaged
+
+  tie_knot(tab, "LRC")
+  expect tab.stored(:local, "collection") == save_of([oriental])
+  expect tab.stored(:local, "collection.unread") == damaged
+}
+
+test "the copy that was set aside outlasts later visits and saves" {
+  damaged = save_of([oriental, oriental])
+  tab = open_save(damaged)
+  tie_knot(tab, "LRC")
+  tab.reload()
+  tie_knot(tab, "RLC")
+  expect tab.is_visible("Collection: 2") and tab.stored(:local, "collection.unread") == damaged
+}
+
+test "a damaged save isn't written over while there's no room for its copy" {
+  damaged = save_of([oriental, oriental])
+  tab = open_save(damaged)
+  tab.set_storage_full(true)
+  tie_knot(tab, "RLC")
+  expect tab.is_visible("Collection: 1") and tab.stored(:local, "collection") == damaged
+}
+
+test "a knot that there was no room for is saved with the next, once there is" {
+  tab = open_game()
+  tab.set_storage_full(true)
+  tie_knot(tab, "LRC")
+  expect tab.stored(:local, "collection") is none
+  tab.set_storage_full(false)
+  tab.press("space")
+  tie_knot(tab, "RLC")
+  expect tab.stored(:local, "collection") == save_of([oriental, mirror_image])
+}
+
+test "a tab that hasn't heard of another's knots neither loses nor rediscovers them" {
+  tab = open_game()
+  tab.store(:local, "collection", save_of([mirror_image, oriental]), is_heard: false)
+  tie_knot(tab, "LRC")
+  expect tab.texts(css(".knot-card .eyebrow")) == ["Already collected"]
+  expect tab.stored(:local, "collection") == save_of([mirror_image, oriental])
+}
