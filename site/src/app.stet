@@ -1,5 +1,7 @@
+import ./attempt { Attempt }
 import ./book { Book }
 import ./career { rank_of }
+import ./collection { Collection }
 import ./game
 import ./house_rules { HouseRules }
 import ./invitation { Invitation }
@@ -9,6 +11,10 @@ import ./progress
 import ./promotion { Promotion }
 import ./stage { Stage, press_key }
 import ./workbench { Workbench }
+
+// Whatever the handler, a knot is only collected once a tuck has made it.
+claim before progress.record(knot) { Attempt.advance returned some(:tucked(knot)) }
+claim never uses Collection.add except [progress.record]
 
 view Page() {
   <main on.keydown={press_key(event)} on.keyup={game.release(:key(event.key))}>

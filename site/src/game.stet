@@ -47,6 +47,8 @@ pub fn release(input: Input) {
 }
 
 fn react_to(move: Move) {
+  claim if move is :tucked(knot) { progress.record(knot) called }
+
   // A tuck uses up its press, so a release that never comes can't jam the game.
   @grip = none
   if move is :tucked(knot) {
