@@ -97,6 +97,9 @@ spec fn Attempt.has_just_made(self, move: Move) -> Bool {
 }
 
 pub fn Attempt.release(edit self) -> Move? {
+  claim never panics
+  claim terminates
+
   spec aim = old @aim()
   spec has_room = old @tie.can_wrap()
   spec is_repeat = old @tie.wraps.last() == aim
@@ -109,7 +112,8 @@ pub fn Attempt.release(edit self) -> Move? {
     none => identical(self, Attempt { ..old self, held: none })
   }
 
-  claim if result is some(move) { @has_just_made(move) and identical(@cycle, old @cycle) }
+  claim if result is some(move) { @has_just_made(move) }
+  claim @occasion == old @occasion and identical(@angle(), old @angle())
   claim @stirs == old @stirs + (if result is some(:repeated(_)) { 1 } else { 0 })
   claim if old @ending() is not none { result is none and @ending() is not none }
   claim if result is some(:wrapped(region)) {
@@ -134,6 +138,9 @@ pub fn Attempt.release(edit self) -> Move? {
 // Lets time pass, and tries the tuck if that makes the press a long one. `pace` scales the swing's
 // speed.
 pub fn Attempt.advance(edit self, seconds: F64, pace: F64 = 1.0) -> Move? {
+  claim never panics
+  claim terminates
+
   spec is_long_press = old @held is some(press) and press.seconds + seconds >= 0.55
   claim (result is not none) == (old @ending() is none and is_long_press)
   claim match result {
@@ -145,17 +152,18 @@ pub fn Attempt.advance(edit self, seconds: F64, pace: F64 = 1.0) -> Move? {
 
   claim if result is some(move) { @has_just_made(move) }
   claim @stirs == old @stirs + (if result is some(:slipped) { 1 } else { 0 })
+  claim if old @ending() is not none { result is none and @ending() is not none }
+  claim if result is some(:tucked(knot)) { knot.wraps == @tie.wraps }
+  claim identical(@tie, old @tie)
 
-  // A press that goes on keeps count of its time.
+  // A rest runs down, and a press that goes on keeps count of its time.
+  claim if result is none { identical(@rest_left, max(0.0, old @rest_left - seconds)) }
   claim if old @ending() is none and old @held is some(before) and @held is some(after) {
     identical(after.seconds, before.seconds + seconds)
   }
 
   // The end never moves away from where a press began, or during a rest.
-  claim if old @held is not none or old @rest_left > 0.0 { identical(@cycle, old @cycle) }
-  claim if old @ending() is not none { result is none and @ending() is not none }
-  claim if result is some(:tucked(knot)) { knot.wraps == @tie.wraps }
-  claim identical(@tie, old @tie)
+  claim if old @held is not none or old @rest_left > 0.0 { identical(@angle(), old @angle()) }
 
   is_resting = @rest_left > 0.0
   @rest_left = max(0.0, @rest_left - seconds)
