@@ -1,5 +1,5 @@
 import test_tabs { css, open_tab, wait }
-import ./player { drawn_wraps, open_game, wrap }
+import ./player { drawn_wraps, open_game, tie_knot, wrap }
 
 with test_tabs
 
@@ -13,6 +13,13 @@ test "a slow swing takes twice as long, and is remembered" {
   expect tab.texts(css(".region.aimed text")) == ["Left"]
   wait(2850ms)
   expect tab.texts(css(".region.aimed text")) == ["Right"]
+}
+
+test "a slow swing needs no longer a press, and its knot counts in full" {
+  tab = open_game()
+  tab.click("Slow swing")
+  tie_knot(tab, "LRC")
+  expect tab.is_visible("Collection: 1") and tab.is_visible("Respectable: 75% symmetry")
 }
 
 test "after a click on Sound, Space wraps and leaves the sound off" {

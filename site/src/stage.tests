@@ -90,6 +90,34 @@ test "a held key tries one tuck, however long it repeats" {
   expect mood(tab) == "troubled" and drawn_wraps(tab) == ""
 }
 
+test "Enter wraps as Space does, and other keys don't" {
+  tab = open_game()
+  for key in ["a", "left", "escape"] { tab.press(key) }
+  expect drawn_wraps(tab) == ""
+  tab.press("enter")
+  expect drawn_wraps(tab) == "C"
+}
+
+test "a late frame doesn't turn a short press into a tuck" {
+  tab = open_game()
+  tab.set_frame_rate(1)
+  wait(1900ms)
+  tab.key_down("space")
+  wait(300ms)
+  tab.key_up("space")
+  expect mood(tab) == "peaceful" and drawn_wraps(tab).size == 1
+}
+
+test "a press straight after a try ends doesn't sweep its result away" {
+  tab = open_game()
+  wrap(tab, "LRC")
+  tab.key_down("space")
+  wait(700ms)
+  tab.key_up("space")
+  tab.press("space")
+  expect mood(tab) == "proud" and drawn_wraps(tab) == "LRC"
+}
+
 test "a double click wraps once, and a right click doesn't wrap" {
   tab = open_game()
   tab.right_click(css("#stage"))
@@ -106,6 +134,15 @@ test "a click doesn't cut short a key's long press" {
   tab.click(css("#stage"))
   wait(400ms)
   expect mood(tab) == "proud"
+}
+
+test "a second finger doesn't cut short the first one's long press" {
+  tab = open_game()
+  tab.finger_down(css("#stage"), 200.0, 200.0)
+  tab.finger_down(css("#stage"), 300.0, 200.0, finger: 2)
+  tab.finger_up(finger: 2)
+  wait(1s)
+  expect mood(tab) == "troubled" and drawn_wraps(tab) == ""
 }
 
 test "an interrupted touch does nothing, and the next one works" {
