@@ -1,11 +1,33 @@
 import ./catalog { knots_of_size }
-import ./helpers { attempt_after }
+import ./helpers { attempt_after, hold, tap }
 
 test "the advice leads to a tuck" {
   expect advice_for(attempt_after("C")) == "To finish, wrap each side and then the center."
   expect advice_for(attempt_after("CR")) == "To finish, wrap left and then center."
   expect advice_for(attempt_after("CRL")) == "Wrap the center, and a tuck will hold."
   expect advice_for(attempt_after("CRLC")).starts_with("Now press and hold")
+}
+
+test "it says why each stir came, and when the owner has woken" {
+  var attempt = attempt_after("L")
+  _ = attempt.advance(0.4)
+  _ = tap(edit attempt)
+  expect advice_for(attempt)
+    == "Not the left twice! He stirs. To finish, wrap right and then center."
+  _ = hold(edit attempt)
+  expect advice_for(attempt)
+    == "The tuck slips out! He stirs. To finish, wrap right and then center."
+  _ = hold(edit attempt)
+  expect advice_for(attempt) == "He's awake! Play dead, then press to try again."
+}
+
+test "a wrap with no cloth left is steered to the tuck" {
+  var attempt = attempt_after("LRLC")
+  _ = attempt.advance(0.4)
+  _ = tap(edit attempt)
+  expect advice_for(attempt).starts_with("There's no cloth for another wrap. Now press and hold")
+  _ = hold(edit attempt)
+  expect advice_for(attempt) == "It holds! Press to go on."
 }
 
 test "it only suggests wrapping on if that can end in a knot" {

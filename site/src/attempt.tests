@@ -1,11 +1,4 @@
-import ./helpers { attempt_after, knot_of, tap, wrap_each, wraps_of }
-
-fn hold(edit attempt: Attempt) -> Move? {
-  attempt.press()
-  move = attempt.advance(0.6)
-  expect attempt.release() is none
-  move
-}
+import ./helpers { attempt_after, hold, knot_of, tap, wrap_each, wraps_of }
 
 test "a wrap goes where the press began, however late it's let go" {
   var attempt = Attempt(:interview)

@@ -22,3 +22,13 @@ test "a classic goes by its real name, and its mirror image doesn't" {
   for classic in Classic.all { expect name_of(classic.knot()) == classic.title }
   expect name_of(knot_of("RLC")) == "Eager Handshake"
 }
+
+test "the 14 classics begin on the left, and have their real numbers of wraps and centers" {
+  shapes = Classic.all.map(classic => {
+    wraps = classic.knot().wraps
+    expect wraps[0] == :left
+    "{wraps.size}/{wraps.count(region => region == :center)}"
+  })
+
+  expect shapes.join(" ") == "3/1 4/1 5/1 5/2 5/2 6/1 6/2 7/2 7/3 8/2 8/3 9/2 9/3 9/4"
+}

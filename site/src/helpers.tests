@@ -30,6 +30,13 @@ pub fn tap(edit attempt: Attempt) -> Move? {
   attempt.release()
 }
 
+pub fn hold(edit attempt: Attempt) -> Move? {
+  attempt.press()
+  move = attempt.advance(0.6)
+  expect attempt.release() is none
+  move
+}
+
 // Waits for the swing to reach each region in turn, and wraps there.
 pub fn wrap_each(edit attempt: Attempt, code: Str) {
   for region in wraps_of(code) {

@@ -55,6 +55,16 @@ test "meeting it brings one promotion, and a longer tie" {
   expect not tab.is_visible("Promoted to Junior Clerk!")
 }
 
+test "a reload keeps the rank, drops the knot in progress, and repeats no promotion" {
+  tab = open_game_with("LRC LRLC CRLC")
+  wrap(tab, "RL")
+  tab.reload()
+  expect tab.texts(css(".rank b")) == ["Junior Clerk"] and drawn_wraps(tab) == ""
+  tab.click("Untie")
+  wait(1s)
+  expect not tab.is_visible("Promoted to Junior Clerk!")
+}
+
 test "two tabs add to one collection, and a promotion in one leaves the other's knot alone" {
   first = open_game_with("LRC LRLC")
   second = open_game()

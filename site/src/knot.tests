@@ -33,4 +33,6 @@ test "a knot and its mirror image are equally symmetrical" {
 test "each rating begins where it should" {
   stars = [0, 49, 50, 69, 70, 89, 90, 99, 100].map(symmetry => rating_for(symmetry).stars)
   expect stars == [1, 1, 2, 2, 3, 3, 4, 4, 5]
+  expect [0, 50, 70, 90, 100].map(symmetry => rating_for(symmetry).label).join(" ")
+    == "Lopsided Rakish Respectable Distinguished Immaculate"
 }

@@ -26,6 +26,7 @@ test "the same wraps are one discovery, even after a reload" {
   tab.press("space")
   tie_knot(tab, "RLC")
   expect tab.texts(css(".knot-card .eyebrow")) == ["New discovery!"]
+  expect tab.texts(css(".knot-card .wraps")) == ["RLC"]  // A classic's mirror image isn't one.
 }
 
 test "a tuck that slips collects nothing" {
