@@ -28,6 +28,8 @@ pub fn play_move(move: Move, wraps: [Region]) {
 pub fn play_fanfare() { play([7, 12, 16, 19, 19, 16, 19, 24], seconds_apart: 0.14) }
 
 fn play(notes: [Int], seconds_apart: F64 = 0.09) {
+  claim if not old options.has_sound { pluck never called }
+
   if not options.has_sound { return }
   if @audio is none and window.supports("AudioContext") { @audio = AudioContext() }
   context = @audio else return
