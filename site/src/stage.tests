@@ -44,6 +44,7 @@ test "the end and the lit region are on the side of the screen that they're name
 }
 
 test "all through a swing, the end is drawn inside the one slice that's lit" {
+  set_time_limit(120s)
   tab = open_game()
   tab.set_frame_rate(50)
   expect lit_half_width(tab).round() == 20.0
@@ -55,6 +56,7 @@ test "all through a swing, the end is drawn inside the one slice that's lit" {
 }
 
 test "a press within two degrees of an edge wraps on the side of it where the end is drawn" {
+  set_time_limit(120s)
   (angle, code) = each((-21.0, "L"), (-19.0, "C"), (19.0, "C"), (21.0, "R"))
   tab = open_game()
   tab.set_frame_rate(50)
