@@ -26,27 +26,38 @@ It's HTML and SVG, written in Stet, whose pages are experimental. It has only be
 
 ## The rules
 
-These are proved for every sequence of wraps:
+These are proved for every sequence of wraps and presses. What's in the last column is only tested.
 
-| Rule | Where |
-|-|-|
-| The same region is never wrapped twice in a row. Any other wrap is taken if it leaves 20 cm of tail, and one that's refused leaves the tie as it was. | tie.stet |
-| A tuck holds exactly when the last three wraps are one side, the other side and the center. | knot.stet, tie.stet |
-| Wraps go over and under in turn, and each uses more cloth than the last. | knot.stet |
-| The knot and the tail together keep the tie's length. | tie.stet |
-| A tuck gives the knot that was wrapped, and no wrap or tuck follows the end of a try. | attempt.stet |
-| Identical wrap sequences are one discovery. Any other is added, and adding loses none. | collection.stet |
-| Occasions are won in order, and a discovery never takes one away. | career.stet |
-| Symmetry is from 0 to 100%, and is 100% just when the two sides' totals are equal. Adding up each side is only tested. | knot.stet |
+| Rule | Where | Where the proof stops |
+|-|-|-|
+| The same region is never wrapped twice in a row. Any other wrap is taken if it leaves 20 cm of tail, and one that's refused leaves the tie as it was. | tie.stet | |
+| A tuck holds exactly when the last three wraps are one side, the other side and the center. | knot.stet, tie.stet | |
+| Wraps begin over and take turns. The first uses 6 cm, and each uses 2 cm more than the last. | knot.stet | Drawing them so. |
+| The knot and the tail together keep the tie's length. Each occasion's tie has room for just the wraps that it promises. | tie.stet, attempt.stet | The six lengths, and the advice's count of wraps left. |
+| The end aims left or right just when it's more than 20° to that side, which is where the fan's slices meet. | swing.stet, attempt.stet | The swing's path and speed, and drawing the end and the lit slice at their angles. |
+| A short press wraps the region that it was aimed at, unless that's a repeat or there's no cloth. The end stays still during a press or a rest. | attempt.stet | Turning keys, clicks and touches into presses. |
+| A press that lasts 0.55 s tries the tuck once. That gives the knot that was wrapped if it can hold, and otherwise slips. | attempt.stet | Measuring the time by frames. |
+| A canceled press does nothing, and nor does a short one that begins in the 0.4 s rest after a move. | attempt.stet | Noticing an interruption. |
+| A repeat or a slipped tuck adds one stir, and nothing else in a try changes the count. | attempt.stet | |
+| A try ends just when a tuck holds, at the third stir, or when the cloth runs out and no tuck would hold. No wrap or tuck follows. | attempt.stet | Starting the next try. |
+| Working out a move never panics or hangs. | attempt.stet | The rest of the page. |
+| Identical wrap sequences are one discovery. Any other is added, and adding loses none. | collection.stet | Saving. |
+| The page records a knot only once a tuck has made it, and none that a tuck makes is too long for a save. | app.stet, attempt.stet | That every tuck reaches the save, and that nothing else writes to it. |
+| Symmetry is the cloth wrapped on the lighter side as a percentage of that on the heavier, rounded down. Each side's total is the sum of its wraps. | knot.stet | The stars and the words for it. |
+| A dress code is met just when all its demands are: enough knots, the classic, and enough symmetry in a knot that fills the tie. "Your best" is the highest of that size. | career.stet | The figures in the table above, and spelling a knot's wraps to recognize the classic. |
+| Occasions are won in order, and a discovery never takes one away. The tie dreams of the first that isn't won, or else of the last. | career.stet | Ranks, and announcing a promotion. |
+| A tune plays no note while the sound is off. | sound.stet | The button. |
 
-These are only tested:
+The proofs in app.stet, game.stet and sound.stet rely on Stet's experimental model of a page. Those about symmetry and occasions are for calls that return.
 
-- A press wraps in the region that's lit, a long one tucks, and one that's interrupted does nothing.
-- A repeated wrap or a slipped tuck stirs the owner. A try ends at the third stir, or when the cloth runs out and no tuck would hold.
-- What meets a dress code, and that each can be met with its own tie.
-- Every knot has a name of its own.
+These are only tested too:
+
+- Each dress code can be met with its own tie.
+- There are 254 knots, and each has a name of its own.
 - The figures, advice and drawings that the page shows.
-- Saving, with two tabs, a damaged save or full storage. A save that breaks a rule is set aside, and the collection starts empty.
+- Saving, with two tabs, a damaged save or full storage.
+
+A save is checked at run time, whenever it's read. If it's garbled, lists a knot twice, or has one with a repeat, an ending that would slip or more than nine wraps, the collection starts empty. The next knot to be saved sets that text aside, under the storage key `collection.unread`.
 
 The tests run the code for sound, but nobody has listened to it.
 
