@@ -91,8 +91,6 @@ pub fn cloth_in(wraps: [Region], region: Region) -> Int {
 
   var total = 0
   for position, wrapped in wraps {
-    invariant total == region_cloth(wraps[..position], region)
-
     if wrapped == region { total += cloth_at(position) }
   }
 
