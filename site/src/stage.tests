@@ -100,14 +100,14 @@ test "Enter wraps as Space does, and other keys don't" {
   expect drawn_wraps(tab) == "C"
 }
 
-test "a late frame doesn't turn a short press into a tuck" {
+test "after a gap in the frames, the swing goes on from where it was" {
   tab = open_game()
-  tab.set_frame_rate(1)
+  wait(950ms)  // This is the top of the swing to the left, and 1.9 s later is that to the right.
+  tab.hide()
   wait(1900ms)
-  tab.key_down("space")
-  wait(300ms)
-  tab.key_up("space")
-  expect mood(tab) == "peaceful" and drawn_wraps(tab).size == 1
+  tab.show()
+  wait(100ms)
+  expect drawn_angle(tab, ".blade") < -40.0
 }
 
 test "a press straight after a try ends doesn't sweep its result away" {
