@@ -59,7 +59,7 @@ These are only tested too:
 
 A save is checked at run time, whenever it's read. If it's garbled, lists a knot twice, or has one with a repeat, an ending that would slip or more than nine wraps, the collection starts empty. The next knot to be saved sets that text aside, under the storage key `collection.unread`.
 
-The tests run the code for sound, but nobody has listened to it.
+The tests run the code for sound, but nobody has listened to it. They interrupt a press by hiding the tab, but never by a change of window alone.
 
 ## Where the brief was silent
 
