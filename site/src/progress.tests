@@ -81,3 +81,15 @@ test "a tab that hasn't heard of another's knots neither loses nor rediscovers t
   expect tab.texts(css(".knot-card .eyebrow")) == ["Already collected"]
   expect tab.stored(:local, "collection") == save_of([mirror_image, oriental])
 }
+
+test "saving goes on once there's room, although another tab saved first" {
+  tab = open_game()
+  tab.set_storage_full(true)
+  tie_knot(tab, "LRC")
+  tab.set_storage_full(false)
+  tab.store(:local, "collection", save_of([mirror_image]))
+  tab.press("space")
+  tie_knot(tab, "CLRC")
+  tab.reload()
+  expect tab.is_visible("Collection: 3")
+}
