@@ -93,3 +93,22 @@ test "saving goes on once there's room, although another tab saved first" {
   tab.reload()
   expect tab.is_visible("Collection: 3")
 }
+
+test "whatever becomes of the save, an open page keeps its knots, and saves them with the next" {
+  set_time_limit(120s)
+  was_full = each(false, true)
+  (written, others) = each((some(save_of([mirror_image])), 1), (some(`{"kn`), 0), (none, 0))
+  is_heard = each(true, false)
+  tab = open_game()
+  tab.set_storage_full(was_full)
+  tie_knot(tab, "LRC")
+  tab.set_storage_full(false)
+  tab.store(:local, "collection", written, is_heard: is_heard)
+  expect tab.count(css(".found", showing: "Oriental")) == 1
+
+  tab.press("space")
+  tie_knot(tab, "CLRC")
+  expect tab.stored(:local, "collection")?.contains(oriental) == true
+  tab.reload()
+  expect tab.is_visible("Collection: {2 + others}")
+}
