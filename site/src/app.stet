@@ -14,7 +14,7 @@ import ./workbench { Workbench }
 
 // Whatever the handler, a knot is only collected once a tuck has made it.
 claim before progress.record(knot) { Attempt.advance returned some(:tucked(knot)) }
-claim never uses Collection.add except [progress.record]
+claim never uses Collection.add except [progress.record, progress.put_back_lost_knots]
 
 view Page() {
   <main on.keydown={press_key(event)} on.keyup={game.release(:key(event.key))}>

@@ -22,3 +22,16 @@ pub fn Collection.add(edit self, knot: Knot) -> Bool {
   @knots.push(knot)
   true
 }
+
+pub fn Collection.has_all(self, other: Collection) -> Bool {
+  other.knots.all(knot => @knots.has(knot))
+}
+
+// Adds the knots that only `other` has, after those that are here.
+pub fn Collection.add_all(edit self, other: Collection) {
+  claim @knots.size >= old @knots.size and @knots[..old @knots.size] == old @knots
+  claim @has_all(other)
+  claim every knot in @knots { old @knots.has(knot) or other.knots.has(knot) }
+
+  for knot in other.knots { _ = @add(knot) }
+}

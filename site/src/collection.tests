@@ -8,6 +8,13 @@ test "the same wraps count once, and a mirror image counts separately" {
   expect collection.knots.map(knot => knot.code()) == ["LRC", "RLC"]
 }
 
+test "adding one collection to another keeps the order, and counts a shared knot once" {
+  var collection = collection_of("RLC LRC")
+  expect not collection.has_all(collection_of("LRLC LRC"))
+  collection.add_all(collection_of("LRLC LRC CLRC"))
+  expect collection == collection_of("RLC LRC LRLC CLRC")
+}
+
 test "a collection reads back as it was saved" {
   collection = collection_of("RLC LRLC")
   expect json.try_decode<Collection>(json.encode(collection)) == collection

@@ -5,9 +5,15 @@ import ./career { fits_a_tie }
 import ./collection { Collection }
 import ./knot { Knot }
 
-live saved = storage.slot("collection", Collection(), from_text: read_save)
+const save_key = "collection"
+
+live saved = storage.slot(save_key, Collection(), from_text: read_save)
+live other_tabs = storage.watch(save_key, on.outside_change: put_back_lost_knots())
 
 pub live found = @saved.value
+
+// The collection as it was after this page's last tuck. The save may come to lack some of it.
+var remembered = Collection()
 
 // Decoding checks the claims of Knot and Collection, which don't know how long the ties are.
 fn read_save(text: Str) -> Collection? {
@@ -15,5 +21,21 @@ fn read_save(text: Str) -> Collection? {
   if collection.knots.all(fits_a_tie) { collection } else { none }
 }
 
+fn read_save_now() -> Collection? { read_save(try Storage.get(:local, save_key)) }
+
 // Returns whether the knot is a discovery.
-pub fn record(knot: Knot) -> Bool { @saved.change(it => it.add(knot)) }
+pub fn record(knot: Knot) -> Bool {
+  put_back_lost_knots()
+  is_discovery = @saved.change(it => it.add(knot))
+  @remembered = @found
+  is_discovery
+}
+
+// After a failed save, the slot neither takes another tab's value nor lets `change` replace it. So
+// this reads the text for itself, and uses `set`.
+pub fn put_back_lost_knots() {
+  var newest = read_save_now() else Collection()
+  if newest.has_all(@remembered) and not @saved.has_failed { return }
+  newest.add_all(@remembered)
+  @saved.set(newest)
+}

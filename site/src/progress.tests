@@ -97,18 +97,26 @@ test "saving goes on once there's room, although another tab saved first" {
 test "whatever becomes of the save, an open page keeps its knots, and saves them with the next" {
   set_time_limit(120s)
   was_full = each(false, true)
-  (written, others) = each((some(save_of([mirror_image])), 1), (some(`{"kn`), 0), (none, 0))
+  garbled = `{"kn`
+  (written, others) = each((some(save_of([mirror_image])), 1), (some(garbled), 0), (none, 0))
   is_heard = each(true, false)
-  tab = open_game()
+  tab = open_game_with("RLRC")
   tab.set_storage_full(was_full)
   tie_knot(tab, "LRC")
   tab.set_storage_full(false)
   tab.store(:local, "collection", written, is_heard: is_heard)
   expect tab.count(css(".found", showing: "Oriental")) == 1
 
+  // Garbled text is left alone until the next knot, since a newer page may have written it.
+  if is_heard and written != garbled {
+    expect tab.stored(:local, "collection")?.contains(oriental) == true
+  }
+
   tab.press("space")
   tie_knot(tab, "CLRC")
   expect tab.stored(:local, "collection")?.contains(oriental) == true
+  expect tab.stored(:local, "collection.unread")
+    == (if written == garbled { written } else { none })
   tab.reload()
-  expect tab.is_visible("Collection: {2 + others}")
+  expect tab.is_visible("Collection: {3 + others}")
 }
