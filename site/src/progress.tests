@@ -120,3 +120,16 @@ test "whatever becomes of the save, an open page keeps its knots, and saves them
   tab.reload()
   expect tab.is_visible("Collection: {3 + others}")
 }
+
+// A browser that's killed undoes its latest writes, except for those in the area :unsent.
+fn undo_saves(tab: BrowserTab, back_to: Str?) {
+  tab.store(:local, "collection", back_to, is_heard: false)
+  tab.reload()
+}
+
+test "a knot outlasts a browser that's killed just after the tuck" {
+  tab = open_save(save_of([mirror_image]))
+  tie_knot(tab, "LRC")
+  undo_saves(tab, save_of([mirror_image]))
+  expect tab.is_visible("Collection: 2")
+}
