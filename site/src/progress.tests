@@ -133,3 +133,14 @@ test "a knot outlasts a browser that's killed just after the tuck" {
   undo_saves(tab, save_of([mirror_image]))
   expect tab.is_visible("Collection: 2")
 }
+
+test "whatever becomes of the save between visits, the knots and the rank come back" {
+  set_time_limit(120s)
+  left_behind = each(some(save_of([oriental])), some(`{"kn`), none)
+  tab = open_game_with("LRC LRLC")
+  tie_knot(tab, "CRLC")
+  whole = tab.stored(:local, "collection")
+  undo_saves(tab, left_behind)
+  expect tab.is_visible("Collection: 3") and tab.stored(:local, "collection") == whole
+  expect tab.texts(css(".rank b")) == ["Junior Clerk"] and tab.is_visible("The Board Meeting")
+}
