@@ -100,6 +100,15 @@ pub fn accept_promotion() {
   start_over()
 }
 
+// Knots that are put back, or tied in another tab, can earn a longer tie before a try has begun.
+task catch_up_with_wins {
+  restart on occasions_won(progress.found.knots)
+
+  if @attempt.last_move is not none or @grip is not none { return }
+  @attempt = Attempt(dream_of(progress.found))
+  @wins_announced = occasions_won(progress.found.knots)
+}
+
 task keep_swinging {
   var last_frame = await Window.next_frame()
   loop {

@@ -10,10 +10,17 @@ const save_key = "collection"
 live saved = storage.slot(save_key, Collection(), from_text: read_save)
 live other_tabs = storage.watch(save_key, on.outside_change: put_back_lost_knots())
 
-pub live found = @saved.value
+// The collection as it was after the last tuck, in case the save comes to lack some of it. A killed
+// browser can undo a minute of saves, but not in this area.
+live spare = storage.slot(
+  "spare-collection",
+  Collection(),
+  from_text: read_save,
+  area: :unsent,
+  shows_notice: false,
+)
 
-// The collection as it was after this page's last tuck. The save may come to lack some of it.
-var remembered = Collection()
+pub live found = @saved.value
 
 // Decoding checks the claims of Knot and Collection, which don't know how long the ties are.
 fn read_save(text: Str) -> Collection? {
@@ -27,7 +34,7 @@ fn read_save_now() -> Collection? { read_save(try Storage.get(:local, save_key))
 pub fn record(knot: Knot) -> Bool {
   put_back_lost_knots()
   is_discovery = @saved.change(it => it.add(knot))
-  @remembered = @found
+  @spare.set(@found)
   is_discovery
 }
 
@@ -35,7 +42,14 @@ pub fn record(knot: Knot) -> Bool {
 // this reads the text for itself, and uses `set`.
 pub fn put_back_lost_knots() {
   var newest = read_save_now() else Collection()
-  if newest.has_all(@remembered) and not @saved.has_failed { return }
-  newest.add_all(@remembered)
+  if newest.has_all(@spare.value) and not @saved.has_failed { return }
+  newest.add_all(@spare.value)
   @saved.set(newest)
+}
+
+// After a crash, the spare comes back a moment after the page has opened.
+task follow_the_spare {
+  restart on @spare.value
+
+  put_back_lost_knots()
 }
