@@ -147,3 +147,10 @@ test "whatever becomes of the save between visits, the knots and the rank come b
   wait(1s)
   expect tab.count(css("dialog")) == 0
 }
+
+test "the player is told of a save that can't be read, until it has been set aside" {
+  tab = open_save(`{"kn`)
+  expect tab.has_text(css("main"), "Your saved collection couldn't be read")
+  tie_knot(tab, "LRC")
+  expect not tab.has_text(css("main"), "couldn't be read")
+}
