@@ -18,6 +18,7 @@ fn open_save(text: Str) -> BrowserTab {
 
 test "a sound save is added to in order, and isn't set aside" {
   tab = open_save(save_of([mirror_image]))
+  expect not tab.has_text(css("main"), "couldn't be read")
   tie_knot(tab, "LRC")
   expect tab.stored(:local, "collection") == save_of([mirror_image, oriental])
   expect tab.stored(:local, "collection.unread") is none
@@ -40,6 +41,7 @@ test "a save that breaks a rule is left alone until the next knot, and then set 
   damaged = save_of([mirror_image, flaw])
   tab = open_save(damaged)
   expect tab.is_visible("Collection: 0") and tab.stored(:local, "collection") == damaged
+  expect tab.has_text(css("main"), "couldn't be read")
 
   tie_knot(tab, "LRC")
   expect tab.stored(:local, "collection") == save_of([oriental])
