@@ -33,6 +33,7 @@ main > section > h2 { color: var(--gold); font-size: 1.8rem; font-style: italic;
 .rank b { color: var(--paper); }
 .options { display: flex; gap: 8px; margin-left: auto; }
 .options button.small[aria-pressed="true"] { background: var(--paper); color: var(--ink); }
+.bad-save { color: #ff9d94; padding-bottom: 12px; }
 
 .play { display: grid; gap: 16px; grid-template-columns: minmax(0, 1fr); }
 .aside { display: grid; gap: 16px; grid-template-columns: minmax(0, 1fr); }

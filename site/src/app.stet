@@ -26,6 +26,11 @@ view Page() {
       <a href="#rules">"Rules"</a>
       <Options/>
     </header>
+    if progress.is_unreadable {
+      <p class="bad-save" role="alert">
+        "Your saved collection couldn't be read. Your next discovery begins a new save, and a copy of the old one is kept."
+      </p>
+    }
     <div class="play">
       <Stage/>
       <div class="aside"><Workbench/><Invitation/></div>

@@ -21,6 +21,7 @@ live spare = storage.slot(
 )
 
 pub live found = @saved.value
+pub live is_unreadable = @saved.is_unreadable
 
 // Decoding checks the claims of Knot and Collection, which don't know how long the ties are.
 fn read_save(text: Str) -> Collection? {
