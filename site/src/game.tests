@@ -1,4 +1,4 @@
-import test_tabs { BrowserTab, css }
+import test_tabs { BrowserTab, css, wait }
 import ./player { drawn_wraps, open_game, tie_knot, tuck, wrap }
 
 with test_tabs
@@ -38,4 +38,14 @@ test "stopping a guide keeps the knot so far" {
   tab.click("Stop guiding")
   wrap(tab, "L")
   expect ghosts(tab) == "" and drawn_wraps(tab) == "RL"
+}
+
+test "a press of a second tucks on a screen that draws four frames a second" {
+  tab = open_game()
+  wrap(tab, "LRC")
+  tab.set_frame_rate(4)
+  tab.key_down("space")
+  wait(1s)
+  tab.key_up("space")
+  expect tab.is_visible("Stirs: 0 of 3") and tab.is_visible("New discovery!")
 }
