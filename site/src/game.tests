@@ -49,3 +49,25 @@ test "a press of a second tucks on a screen that draws four frames a second" {
   tab.key_up("space")
   expect tab.is_visible("Stirs: 0 of 3") and tab.is_visible("New discovery!")
 }
+
+test "at any frame rate, a press tries the tuck just when it lasts 0.55 s" {
+  set_time_limit(120s)
+  tab = open_game()
+  tab.set_frame_rate(each(4, 7, 12, 60))
+  is_key = each(true, false)
+  tab.hover(css("#stage"))
+  for delay in [10ms, 80ms, 135ms] {
+    for length in [20ms, 490ms, 545ms, 555ms, 900ms] {
+      wait(delay)
+      if is_key { tab.key_down("space") } else { tab.pointer_down() }
+      wait(length)
+      if is_key { tab.key_up("space") } else { tab.pointer_up() }
+
+      // A tuck slips on a tie that has no wraps.
+      (wraps, stirs) = if length < 550ms { (1, 0) } else { (0, 1) }
+      expect drawn_wraps(tab).size == wraps and tab.is_visible("Stirs: {stirs} of 3")
+      tab.click("Untie")
+      tab.hover(css("#stage"))
+    }
+  }
+}
