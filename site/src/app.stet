@@ -17,7 +17,7 @@ claim before progress.record(knot) { Attempt.advance returned some(:tucked(knot)
 claim never uses Collection.add except [progress.record, progress.put_back_lost_knots]
 
 view Page() {
-  <main on.keydown={press_key(event)} on.keyup={game.release(:key(event.key))}>
+  <main on.keydown={press_key(event)} on.keyup={game.release(:key(event.key), event.time_stamp)}>
     <Weaves/>
     <header id="top" class="masthead">
       <h1>"The Ambitious Necktie"</h1>

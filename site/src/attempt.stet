@@ -71,8 +71,10 @@ pub fn Attempt.aim(self) -> Region {
   swing.region_at(@angle())
 }
 
+pub fn Attempt.press_seconds(self) -> F64 { @held?.seconds else 0.0 }
+
 // How near the press is to being a long one, from 0 to 1.
-pub fn Attempt.press_progress(self) -> F64 { (@held?.seconds else 0.0) / long_press_seconds }
+pub fn Attempt.press_progress(self) -> F64 { @press_seconds() / long_press_seconds }
 
 // How much of the last move has been acted out, from 0 to 1.
 pub fn Attempt.move_progress(self) -> F64 { 1.0 - @rest_left / rest_seconds }

@@ -14,7 +14,7 @@ pub type Input = key(Text) | pointer(id: Int)
 
 // The key or the finger that's down. Any other is ignored until it's let go. A press that began
 // after the try had ended moves on to the next, and the one that ended it doesn't.
-type Grip { input: Input, moves_on: Bool }
+type Grip { input: Input, began_ms: F64, moves_on: Bool }
 
 pub var attempt = Attempt(dream_of(progress.found))
 var grip: Grip? = none
@@ -34,16 +34,28 @@ pub live tie = @attempt.tie
 pub live ending = @attempt.ending()
 pub live planned = rest_of(@pattern, @tie) else []
 
-pub fn press(take input: Input) {
+// `at_ms` is the event's time, on the clock that frames use.
+pub fn press(take input: Input, at_ms: F64) {
   if @grip is not none and @ending is none { return }
-  @grip = Grip { input, moves_on: @ending is not none and @attempt.move_progress() == 1.0 }
+  moves_on = @ending is not none and @attempt.move_progress() == 1.0
+  @grip = Grip { input, began_ms: at_ms, moves_on }
   @attempt.press()
 }
 
-pub fn release(input: Input) {
-  if @grip?.input != input { return }
-  if @grip.take()?.moves_on == true { return start_over() }
+pub fn release(input: Input, at_ms: F64) {
+  ended = @grip else return
+  if ended.input != input { return }
+  @grip = none
+  if ended.moves_on { return start_over() }
+
+  // Frames that are few or late count less than the whole of a press.
+  uncounted = (at_ms - ended.began_ms) / 1000.0 - @attempt.press_seconds()
+  if uncounted > 0.0 { let_time_pass(uncounted) }
   if @attempt.release() is some(move) { react_to(move) }
+}
+
+fn let_time_pass(seconds: F64) {
+  if @attempt.advance(seconds, pace: options.pace) is some(move) { react_to(move) }
 }
 
 fn react_to(move: Move) {
@@ -113,9 +125,11 @@ task keep_swinging {
   var last_frame = await Window.next_frame()
   loop {
     now = await Window.next_frame()
-    seconds = min(now - last_frame, longest_frame_ms) / 1000.0
+
+    // A press is only as old as the part of the frame that came after it.
+    since = max(last_frame, @grip?.began_ms else last_frame)
     last_frame = now
-    if @attempt.advance(seconds, pace: options.pace) is some(move) { react_to(move) }
+    let_time_pass((now - since).clamp(0.0, longest_frame_ms) / 1000.0)
   }
 }
 

@@ -13,7 +13,7 @@ import ./pictures/sleeper { Sleeper, mood_of }
 pub fn press_key(event: KeyEvent) {
   if not event.target_is_self or event.key is not " " | "Enter" { return }
   event.prevent_default()
-  if not event.repeat { game.press(:key(event.key)) }
+  if not event.repeat { game.press(:key(event.key), event.time_stamp) }
 }
 
 pub view Stage() {
@@ -49,10 +49,10 @@ view Scene() {
     aria-label="Press to wrap, or hold to tuck"
     autofocus
     on.keydown={press_key(event)}
-    on.pointerdown={if event.button == 0 { game.press(:pointer(event.id)) }}
+    on.pointerdown={if event.button == 0 { game.press(:pointer(event.id), event.time_stamp) }}
     // With this handler, the button hears a release even outside its edges.
     on.pointermove={}
-    on.pointerup={game.release(:pointer(event.id))}
+    on.pointerup={game.release(:pointer(event.id), event.time_stamp)}
     on.pointercancel={game.cancel_press()}
     on.contextmenu.prevent={}
   >
