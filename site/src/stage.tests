@@ -147,6 +147,17 @@ test "a second finger doesn't cut short the first one's long press" {
   expect mood(tab) == "troubled" and drawn_wraps(tab) == ""
 }
 
+test "an interrupted touch doesn't cut short a key's long press" {
+  set_time_limit(120s)
+  tab = open_game()
+  wrap(tab, "LRC")
+  tab.key_down("space")
+  tab.finger_down(css("#stage"), 200.0, 200.0)
+  tab.cancel_touch()
+  wait(1s)
+  expect mood(tab) == "proud"
+}
+
 test "an interrupted touch does nothing, and the next one works" {
   tab = open_game()
   tab.finger_down(css("#stage"), 200.0, 200.0)
