@@ -158,6 +158,34 @@ test "an interrupted touch doesn't cut short a key's long press" {
   expect mood(tab) == "proud"
 }
 
+type Meddling = other_key | click | tap | interrupted_touch
+
+test "whatever another input does meanwhile, a long press tries its one tuck" {
+  set_time_limit(120s)
+  tab = open_game()
+  is_key = each(true, false)
+  for meddling in Meddling.all {
+    if meddling == :click and not is_key { continue }  // There's only one mouse.
+    tab.hover(css("#stage"))
+    if is_key { tab.key_down("space") } else { tab.pointer_down() }
+    wait(200ms)
+    match meddling {
+      :other_key => tab.press("enter")
+      :click => tab.click(css("#stage"))
+      :tap => tab.tap(css("#stage"))
+      :interrupted_touch => {
+        tab.finger_down(css("#stage"), 200.0, 200.0)
+        tab.cancel_touch()
+      }
+    }
+
+    wait(500ms)
+    if is_key { tab.key_up("space") } else { tab.pointer_up() }
+    expect (meddling, mood(tab), drawn_wraps(tab)) == (meddling, some("troubled"), "")
+    tab.click("Untie")
+  }
+}
+
 test "an interrupted touch does nothing, and the next one works" {
   tab = open_game()
   tab.finger_down(css("#stage"), 200.0, 200.0)
