@@ -71,7 +71,11 @@ fn react_to(move: Move) {
   sound.play_move(move, @tie.wraps)
 }
 
-pub fn cancel_press() {
+pub fn interrupt(input: Input) {
+  if @grip?.input == input { cancel_press() }
+}
+
+fn cancel_press() {
   @grip = none
   @attempt.cancel_press()
 }

@@ -53,7 +53,7 @@ view Scene() {
     // With this handler, the button hears a release even outside its edges.
     on.pointermove={}
     on.pointerup={game.release(:pointer(event.id), event.time_stamp)}
-    on.pointercancel={game.cancel_press()}
+    on.pointercancel={game.interrupt(:pointer(event.id))}
     on.contextmenu.prevent={}
   >
     <svg viewBox="-360 -270 720 660" aria-hidden="true">
