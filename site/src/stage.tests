@@ -203,6 +203,16 @@ test "Space still works after a click beside the stage" {
   expect drawn_wraps(tab) == "L"
 }
 
+test "Space, pressed to page through the rules, leaves the knot alone" {
+  set_time_limit(120s)
+  tab = open_game()
+  tab.resize(1280, 600)
+  wrap(tab, "LR")
+  tab.click("Rules")
+  for _ in 0..3 { tuck(tab) }
+  expect mood(tab) == "peaceful" and drawn_wraps(tab) == "LR"
+}
+
 test "the advice says when the cloth has run out, and Untie gives Space back to the stage" {
   tab = open_game()
   wrap(tab, "LRLR")
