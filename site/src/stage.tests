@@ -213,6 +213,22 @@ test "Space, pressed to page through the rules, leaves the knot alone" {
   expect mood(tab) == "peaceful" and drawn_wraps(tab) == "LR"
 }
 
+test "wherever the page and the focus are, a key wraps just when a third of the stage shows" {
+  set_time_limit(120s)
+  tab = open_game()
+  tab.resize(1280, 600)
+  (key, has_focus) = each(("space", false), ("enter", true))
+  for (share, wraps) in [(0.9, 1), (0.4, 1), (0.25, 0), (-0.2, 0)] {
+    tab.click("Untie")
+    if not has_focus { tab.click(css("h1")) }
+    stage = tab.bounding_box(css("#stage"))
+    tab.scroll_by(css("#stage"), 0.0, stage.y + (1.0 - share) * stage.height)
+    wait(100ms)
+    tab.press(key)
+    expect (share, drawn_wraps(tab).size) == (share, wraps)
+  }
+}
+
 test "the advice says when the cloth has run out, and Untie gives Space back to the stage" {
   tab = open_game()
   wrap(tab, "LRLR")
