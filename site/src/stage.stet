@@ -1,5 +1,7 @@
 // The whole scene, which is also the game's one button.
+import browser
 import icons { Icon }
+import page
 import ./advice { advice_for }
 import ./game
 import ./knot_card { KnotCard }
@@ -9,9 +11,18 @@ import ./pictures/necktie { Fan, Necktie }
 import ./pictures/room { Room }
 import ./pictures/sleeper { Sleeper, mood_of }
 
-// Space and Enter both press, unless they're meant for another control.
+// Whether less than a third of the stage is below the top of the window.
+fn is_scrolled_away() -> Bool {
+  // Measuring would move every page test to Chromium, so it's left until there has been a scroll.
+  if window.scroll_y == 0.0 { return false }
+  stage = page.rect("#stage") else panic("the stage is always drawn")
+  stage.y + stage.height < stage.height / 3.0
+}
+
+// Space and Enter both press, unless they're meant for another control or to page down.
 pub fn press_key(event: KeyEvent) {
   if not event.target_is_self or event.key is not " " | "Enter" { return }
+  if is_scrolled_away() { return }
   event.prevent_default()
   if not event.repeat { game.press(:key(event.key), event.time_stamp) }
 }

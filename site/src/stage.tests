@@ -209,6 +209,8 @@ test "Space, pressed to page through the rules, leaves the knot alone" {
   tab.resize(1280, 600)
   wrap(tab, "LR")
   tab.click("Rules")
+  stage = tab.bounding_box(css("#stage"))
+  expect stage.y + stage.height < 0.0
   for _ in 0..3 { tuck(tab) }
   expect mood(tab) == "peaceful" and drawn_wraps(tab) == "LR"
 }
