@@ -250,6 +250,19 @@ test "leaving the tab in the middle of a press drops the press" {
   expect mood(tab) == "peaceful" and drawn_wraps(tab) == ""
 }
 
+test "leaving the window in the middle of a press drops the press, although the page still shows" {
+  set_time_limit(120s)
+  tab = open_game()
+  expect tab.bounding_box(css("#stage")).height > 0.0  // Only Chromium has a window to leave.
+  tab.key_down("space")
+
+  // Four controls come before the stage, and the fifth step leaves the page.
+  (steps, expected) = each((4, "troubled"), (5, "peaceful"))
+  for _ in 0..steps { tab.press("shift+tab") }
+  wait(1s)
+  expect mood(tab) == expected
+}
+
 test "the last wrap's region is barred, and a ring fills during a long press" {
   tab = open_game()
   wrap(tab, "LR")
