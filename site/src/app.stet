@@ -9,12 +9,16 @@ import ./options { Options }
 import ./pictures/cloth { Weaves }
 import ./progress
 import ./promotion { Promotion }
+import ./sound
 import ./stage { Stage, press_key }
 import ./workbench { Workbench }
 
 // Whatever the handler, a knot is only collected once a tuck has made it.
 claim before progress.record(knot) { Attempt.advance returned some(:tucked(knot)) }
 claim never uses Collection.add except [progress.record, progress.put_back_lost_knots]
+
+// Nothing goes around the check of the Sound button.
+claim never uses sound.pluck except [sound.play]
 
 view Page() {
   <main on.keydown={press_key(event)} on.keyup={game.release(:key(event.key), event.time_stamp)}>

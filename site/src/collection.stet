@@ -11,7 +11,11 @@ pub type Collection { pub readonly knots: List<Knot> }
 
 pub Collection is Json
 
-pub fn Collection.new() -> Collection { Collection { knots: [] } }
+pub fn Collection.new() -> Collection {
+  claim result.knots.is_empty()
+
+  Collection { knots: [] }
+}
 
 // Returns whether the knot is a discovery.
 pub fn Collection.add(edit self, knot: Knot) -> Bool {
@@ -24,6 +28,8 @@ pub fn Collection.add(edit self, knot: Knot) -> Bool {
 }
 
 pub fn Collection.has_all(self, other: Collection) -> Bool {
+  claim result == every knot in other.knots { @knots.has(knot) }
+
   other.knots.all(knot => @knots.has(knot))
 }
 

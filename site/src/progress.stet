@@ -41,7 +41,7 @@ pub fn record(knot: Knot) -> Bool {
 
 // After a failed save, the slot neither takes another tab's value nor lets `change` replace it. So
 // this reads the text for itself, and uses `set`.
-pub fn put_back_lost_knots() {
+fn put_back_lost_knots() {
   var newest = read_save_now() else Collection()
   if newest.has_all(@spare.value) and not @saved.has_failed { return }
   newest.add_all(@spare.value)

@@ -80,8 +80,13 @@ pub fn Tie.tuck(self) -> Knot? {
 
 // How many more wraps there's cloth for.
 pub fn Tie.wraps_left(self) -> Int {
+  claim result >= 0
+  claim knot_cloth(@wraps.size + result) + 20 <= @length < knot_cloth(@wraps.size + result + 1) + 20
+
   var spare = @tail - shortest_tail, count = 0
   while spare >= cloth_at(@wraps.size + count) {
+    invariant knot_cloth(@wraps.size + count) + spare + shortest_tail == @length
+
     spare -= cloth_at(@wraps.size + count)
     count += 1
   }
