@@ -125,6 +125,10 @@ test "whatever becomes of the save, an open page keeps its knots, and saves them
 
 // A browser that's killed undoes its latest writes, except for those in the area :unsent.
 fn undo_saves(tab: BrowserTab, back_to: Str?) {
+  for key in tab.stored_keys(:local) {
+    if key != "sound" { tab.store(:local, key, none, is_heard: false) }
+  }
+
   tab.store(:local, "collection", back_to, is_heard: false)
   tab.reload()
 }
