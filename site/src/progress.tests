@@ -85,11 +85,12 @@ test "a tab that hasn't heard of another's knots neither loses nor rediscovers t
 }
 
 test "saving goes on once there's room, although another tab saved first" {
+  theirs = each(save_of([mirror_image]), save_of([mirror_image, oriental]))
   tab = open_game()
   tab.set_storage_full(true)
   tie_knot(tab, "LRC")
   tab.set_storage_full(false)
-  tab.store(:local, "collection", save_of([mirror_image]))
+  tab.store(:local, "collection", theirs)
   tab.press("space")
   tie_knot(tab, "CLRC")
   tab.reload()
