@@ -24,6 +24,15 @@ It's HTML and SVG, written in Stet, whose pages are experimental. It has only be
     stet prove --thorough
     stet test --thorough --scripts
 
+## Questions for the owner
+
+- **Must the two sides come straight before the center?** They must now, as in a real knot, so left, center, right, center slips. The brief could also mean anywhere earlier, which would make more than 254 knots.
+- **Should a new try ignore presses for a moment?** Every press counts now, so a double click to go on, or on "Guide me", wraps the center too. The other way is to begin with a rest, and drop a quick first press.
+- **Should "Guide me" ask before it unties a knot in progress?** It doesn't now.
+- **Should a promotion be announced after a reload?** A reload straight after the winning tuck keeps the rank, but its story is never shown. Showing it means saving which have been seen.
+- **Should the good knots in a damaged save be rescued?** If there's no spare, one bad knot now empties the collection. The other way is to drop just that knot.
+- **Should Space and Enter press with Ctrl or Alt held?** They do now, which takes those shortcuts from the browser.
+
 ## The rules
 
 These are proved for every sequence of wraps and presses. What's in the last column is only tested.
@@ -33,20 +42,20 @@ These are proved for every sequence of wraps and presses. What's in the last col
 | The same region is never wrapped twice in a row. Any other wrap is taken if it leaves 20 cm of tail, and one that's refused leaves the tie as it was. | tie.stet | |
 | A tuck holds exactly when the last three wraps are one side, the other side and the center. | knot.stet, tie.stet | |
 | Wraps begin over and take turns. The first uses 6 cm, and each uses 2 cm more than the last. | knot.stet | Drawing them so. |
-| The knot and the tail together keep the tie's length. Each occasion's tie has room for just the wraps that it promises. | tie.stet, attempt.stet | The six lengths, and the advice's count of wraps left. |
+| The knot and the tail together keep the tie's length. Each occasion's tie has room for just the wraps that it promises, and the count of wraps left is exact. | tie.stet, attempt.stet | The six lengths, and the advice that uses the count. |
 | The end aims left or right just when it's more than 20° to that side, which is where the fan's slices meet. | swing.stet, attempt.stet | The swing's path and speed, and drawing the end and the lit slice at their angles. |
 | A short press wraps the region that it was aimed at, unless that's a repeat or there's no cloth. The end stays still during a press or a rest. | attempt.stet | Turning keys, clicks and touches into presses. |
-| A press that lasts 0.55 s tries the tuck once. That gives the knot that was wrapped if it can hold, and otherwise slips. | attempt.stet | Measuring the time by frames. |
+| A press that lasts 0.55 s tries the tuck once. That gives the knot that was wrapped if it can hold, and otherwise slips. | attempt.stet | Measuring the time, by frames and by the press's own events. |
 | A canceled press does nothing, and nor does a short one that begins in the 0.4 s rest after a move. | attempt.stet | Noticing an interruption. |
 | A repeat or a slipped tuck adds one stir, and nothing else in a try changes the count. | attempt.stet | |
 | A try ends just when a tuck holds, at the third stir, or when the cloth runs out and no tuck would hold. No wrap or tuck follows. | attempt.stet | Starting the next try. |
 | Working out a move never panics or hangs. | attempt.stet | The rest of the page. |
-| Identical wrap sequences are one discovery. Any other is added, and adding loses none. | collection.stet | Saving. |
-| The page records a knot only once a tuck has made it, and none that a tuck makes is too long for a save. | app.stet, attempt.stet | That every tuck reaches the save, and that nothing else writes to it. |
+| Identical wrap sequences are one discovery. Any other is added, and adding loses none. Joining two collections gives just the knots of both. | collection.stet | Saving, and noticing that a save has lost knots. |
+| The page records a knot only once a tuck has made it, and none that a tuck makes is too long for a save. | app.stet, attempt.stet | That every tuck reaches the save, that nothing else writes to it, and that the knots that are put back come from the spare. |
 | Symmetry is the cloth wrapped on the lighter side as a percentage of that on the heavier, rounded down. Each side's total is the sum of its wraps. | knot.stet | The stars and the words for it. |
 | A dress code is met just when all its demands are: enough knots, the classic, and enough symmetry in a knot that fills the tie. "Your best" is the highest of that size. | career.stet | The figures in the table above, and spelling a knot's wraps to recognize the classic. |
 | Occasions are won in order, and a discovery never takes one away. The tie dreams of the first that isn't won, or else of the last. | career.stet | Ranks, and announcing a promotion. |
-| A tune plays no note while the sound is off. | sound.stet | The button. |
+| No tune is begun while the sound is off. One that has begun plays out. | sound.stet, app.stet | The button. |
 
 The proofs in app.stet, game.stet and sound.stet rely on Stet's experimental model of a page. Those about symmetry and occasions are for calls that return.
 
@@ -55,19 +64,23 @@ These are only tested too:
 - Each dress code can be met with its own tie.
 - There are 254 knots, and each has a name of its own.
 - The figures, advice and drawings that the page shows.
-- Saving, with two tabs, a damaged save or full storage.
+- Saving, with two tabs, a damaged save, full storage or a killed browser. For the last, the tests undo the writes that a kill can undo.
 
-A save is checked at run time, whenever it's read. If it's garbled, lists a knot twice, or has one with a repeat, an ending that would slip or more than nine wraps, the collection starts empty. The next knot to be saved sets that text aside, under the storage key `collection.unread`.
+A save is checked at run time, whenever it's read. If it's garbled, lists a knot twice, or has one with a repeat, an ending that would slip or more than nine wraps, the collection comes from the spare. If there's none, it starts empty and the player is told. The next save sets the damaged text aside, under the storage key `collection.unread`.
 
-The tests run the code for sound, but nobody has listened to it. They interrupt a press by hiding the tab, but never by a change of window alone.
+The tests run the code for sound, but nobody has listened to it. They draw a frame at every step, so none begins a press between two frames.
 
 ## Where the brief was silent
 
-- The two sides have to come straight before the center, as in a real knot, so left, center, right, center slips.
 - A knot may begin in any region, and always begins over. Left and right are the player's, and a mirror image is another discovery.
 - Symmetry is the cloth on the lighter side over that on the heavier, rounded down. Wraps take 6, 8, 10 cm and so on, which makes 100% a small puzzle.
 - The swing stops while a press lasts, and for 0.4 s after each move. A short press in that rest is ignored, so a double click isn't a repeat.
+- Under ten frames a second, the swing, the rest and the ring slow down. A press of 0.55 s still tries the tuck, at the latest when it's let go.
+- Space and Enter are left to the browser once two thirds of the stage have been scrolled away.
 - A reload keeps the collection, and drops the knot in progress.
+- Each tuck also saves a spare of the collection, which outlasts a crash, and knots that the save loses are put back from it. So starting afresh takes clearing all of the site's data.
+- If the storage is full or refused, the player is told. The knots stay until the page is closed, and are saved with the next tuck once there's room.
+- A try that hasn't begun takes the longer tie as soon as it's earned in another tab, with no announcement.
 
 ## The code
 
