@@ -91,6 +91,7 @@ test "saving goes on once there's room, although another tab saved first" {
   tie_knot(tab, "LRC")
   tab.set_storage_full(false)
   tab.store(:local, "collection", theirs)
+  expect tab.is_visible("Collection: 2")
   tab.press("space")
   tie_knot(tab, "CLRC")
   tab.reload()
