@@ -21,6 +21,16 @@ fn load(tab: BrowserTab) -> BrowserTab {
   tab
 }
 
+// A browser that's killed undoes its latest writes, except for those in the area :unsent.
+pub fn undo_saves(tab: BrowserTab, back_to: Str?) {
+  for key in tab.stored_keys(:local) {
+    if key != "sound" { tab.store(:local, key, none, is_heard: false) }
+  }
+
+  tab.store(:local, "collection", back_to, is_heard: false)
+  tab.reload()
+}
+
 pub fn wait_for_swing(tab: BrowserTab, region: Region) {
   for _ in 0..100 {
     if tab.attribute(css(".region.aimed"), "data-region") == region.name { return }

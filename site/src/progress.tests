@@ -1,6 +1,6 @@
 import test_tabs { BrowserTab, css, wait }
 import ./helpers { codes_up_to }
-import ./player { open_game, open_game_with, tie_knot }
+import ./player { open_game, open_game_with, tie_knot, undo_saves }
 
 with test_tabs
 
@@ -123,16 +123,6 @@ test "whatever becomes of the save, an open page keeps its knots, and saves them
     == (if written == garbled { written } else { none })
   tab.reload()
   expect tab.is_visible("Collection: {3 + others}")
-}
-
-// A browser that's killed undoes its latest writes, except for those in the area :unsent.
-fn undo_saves(tab: BrowserTab, back_to: Str?) {
-  for key in tab.stored_keys(:local) {
-    if key != "sound" { tab.store(:local, key, none, is_heard: false) }
-  }
-
-  tab.store(:local, "collection", back_to, is_heard: false)
-  tab.reload()
 }
 
 test "a knot outlasts a browser that's killed just after the tuck" {
