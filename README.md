@@ -29,7 +29,6 @@ It's HTML and SVG, written in Stet, whose pages are experimental. It has only be
 - **Must the two sides come straight before the center?** They must now, as in a real knot, so left, center, right, center slips. The brief could also mean anywhere earlier, which would make more than 254 knots.
 - **Should a new try ignore presses for a moment?** Every press counts now, so a double click to go on, or on "Guide me", wraps the center too. The other way is to begin with a rest, and drop a quick first press.
 - **Should "Guide me" ask before it unties a knot in progress?** It doesn't now.
-- **Should a promotion be announced after a reload?** A reload straight after the winning tuck keeps the rank, but its story is never shown. Showing it means saving which have been seen.
 - **Should the good knots in a damaged save be rescued?** If there's no spare, one bad knot now empties the collection. The other way is to drop just that knot.
 - **Should Space and Enter press with Ctrl or Alt held?** They do now, which takes those shortcuts from the browser.
 
@@ -54,7 +53,8 @@ These are proved for every sequence of wraps and presses. What's in the last col
 | The page records a knot only once a tuck has made it, and none that a tuck makes is too long for a save. | app.stet, attempt.stet | That every tuck reaches the save, that nothing else writes to it, and that the knots that are put back come from the spare. |
 | Symmetry is the cloth wrapped on the lighter side as a percentage of that on the heavier, rounded down. Each side's total is the sum of its wraps. | knot.stet | The stars and the words for it. |
 | A dress code is met just when all its demands are: enough knots, the classic, and enough symmetry in a knot that fills the tie. "Your best" is the highest of that size. | career.stet | The figures in the table above, and spelling a knot's wraps to recognize the classic. |
-| Occasions are won in order, and a discovery never takes one away. The tie dreams of the first that isn't won, or else of the last. | career.stet | Ranks, and announcing a promotion. |
+| Occasions are won in order, and a discovery never takes one away. The tie dreams of the first that isn't won, or else of the last. | career.stet | Ranks. |
+| The promotion that's due is the latest that has been won, unless it has been accepted. Only its announcement accepts one. | career.stet, app.stet | Saving the count of those accepted, showing the one that's due, and its first second. |
 | No tune is begun while the sound is off. One that has begun plays out. | sound.stet, app.stet | The button. |
 
 The proofs in app.stet, game.stet and sound.stet rely on Stet's experimental model of a page. Those about symmetry and occasions are for calls that return.
@@ -80,7 +80,10 @@ The tests run the code for sound, but nobody has listened to it. They draw a fra
 - A reload keeps the collection, and drops the knot in progress.
 - Each tuck also saves a spare of the collection, which outlasts a crash, and knots that the save loses are put back from it. So starting afresh takes clearing all of the site's data.
 - If the storage is full or refused, the player is told. The knots stay until the page is closed, and are saved with the next tuck once there's room.
-- A try that hasn't begun takes the longer tie as soon as it's earned in another tab, with no announcement.
+- A promotion is announced when the page opens and when the player starts a try, until it's accepted in any tab. If several are waiting, the latest is announced, and accepting it accepts them all. There's no fanfare as the page opens, since a browser allows no sound then.
+- For a promotion's first second on screen, its button is dimmed and only Escape accepts it. A press that begins in that second doesn't count, however long it's held.
+- The count of accepted promotions is saved at each tuck and acceptance, and outlasts a crash. A collection that was saved without one announces nothing that it had already won. If the storage refuses an acceptance, it holds until the page is closed, and is saved with the next tuck.
+- A try that hasn't begun takes the longer tie as soon as it's earned in another tab. The announcement waits for the next try.
 
 ## The code
 

@@ -17,6 +17,9 @@ import ./workbench { Workbench }
 claim before progress.record(knot) { Attempt.advance returned some(:tucked(knot)) }
 claim never uses Collection.add except [progress.record, progress.put_back_lost_knots]
 
+// A promotion is only accepted through its announcement.
+claim never uses progress.accept except [game.accept_promotion]
+
 // Nothing goes around the check of the Sound button.
 claim never uses sound.pluck except [sound.play]
 
@@ -42,7 +45,7 @@ view Page() {
     <Book/>
     <HouseRules/>
     if game.promotion is some(won) {
-      <Promotion won={won} on.close={game.accept_promotion()}/>
+      <Promotion key={won} won={won} on.close={game.accept_promotion(won)}/>
     }
   </main>
 }

@@ -98,6 +98,21 @@ pub fn last_won(collection: Collection) -> Occasion? {
   Occasion.all.get(occasions_won(collection.knots) - 1)
 }
 
+// The promotion to announce to a player who has accepted the first `accepted` of them.
+pub fn promotion_due(collection: Collection, accepted: Int) -> Occasion? {
+  spec wins = occasions_won(collection.knots)
+  claim (result is none) == (wins == 0 or wins <= accepted)
+  claim if result is some(won) { Int(won) == wins - 1 }
+
+  // No story is told again, or before it's earned.
+  claim if result is some(won) {
+    Int(won) >= accepted and is_dressed_for(won, collection.knots)
+  }
+
+  won = try last_won(collection)
+  if Int(won) < accepted { none } else { won }
+}
+
 pub fn rank_of(collection: Collection) -> Text {
   last_won(collection)?.reward() else Occasion.interview.rank
 }

@@ -1,7 +1,7 @@
 // The game's state, and the ways in which the player and the clock change it.
 import ./advice { rest_of }
 import ./attempt { Attempt, Move }
-import ./career { Occasion, dream_of, last_won, occasions_won }
+import ./career { Occasion, dream_of, occasions_won }
 import ./knot { Knot }
 import ./options
 import ./progress
@@ -24,7 +24,6 @@ pub var was_discovery = false
 
 // The occasion whose promotion is being announced.
 pub var promotion: Occasion? = none
-var wins_announced = occasions_won(progress.found.knots)
 
 // A knot that the player has asked to be led through. It stays until it's tied or put away.
 pub var pattern: Knot? = none
@@ -33,6 +32,7 @@ pub live occasion = @attempt.occasion
 pub live tie = @attempt.tie
 pub live ending = @attempt.ending()
 pub live planned = rest_of(@pattern, @tie) else []
+live has_try_begun = @attempt.last_move is not none or @grip is not none
 
 // `at_ms` is the event's time, on the clock that frames use.
 pub fn press(take input: Input, at_ms: F64) {
@@ -84,10 +84,7 @@ pub fn start_over() {
   @grip = none
   @attempt = Attempt(dream_of(progress.found))
   Window.focus("stage")
-
-  wins = occasions_won(progress.found.knots)
-  if wins > @wins_announced { announce_promotion() }
-  @wins_announced = wins
+  if progress.waiting_promotion is not none { announce_promotion() }
 }
 
 pub fn follow(knot: Knot) {
@@ -104,25 +101,44 @@ pub fn drop_pattern() {
 action announce_promotion() {
   skip if running
 
-  // A tap's click comes just after its release, and mustn't land on the dialog's button.
+  // A tap's click comes just after its release, and mustn't land on the dialog.
   await sleep(150ms)
-  cancel_press()
-  @promotion = last_won(progress.found)
-  sound.play_fanfare()
+  show_waiting_promotion()
+  if @promotion is not none { sound.play_fanfare() }
 }
 
-pub fn accept_promotion() {
+fn show_waiting_promotion() {
+  progress.catch_up_with_acceptances()
+  @promotion = progress.waiting_promotion
+  if @promotion is not none { cancel_press() }
+}
+
+pub fn accept_promotion(won: Occasion) {
+  progress.accept(won)
   @promotion = none
   start_over()
+}
+
+// After a crash, the winning knot comes back a moment after the page has opened. There's no fanfare
+// here, since a browser allows no sound before the first press.
+task announce_on_opening {
+  restart on progress.recoveries
+
+  if not @has_try_begun { show_waiting_promotion() }
+}
+
+// Another tab may accept the promotion that's showing, or win a later one.
+task keep_announcement_current {
+  restart on progress.waiting_promotion
+
+  if @promotion is not none { show_waiting_promotion() }
 }
 
 // Knots that are put back, or tied in another tab, can earn a longer tie before a try has begun.
 task catch_up_with_wins {
   restart on occasions_won(progress.found.knots)
 
-  if @attempt.last_move is not none or @grip is not none { return }
-  @attempt = Attempt(dream_of(progress.found))
-  @wins_announced = occasions_won(progress.found.knots)
+  if not @has_try_begun { @attempt = Attempt(dream_of(progress.found)) }
 }
 
 task keep_swinging {

@@ -40,7 +40,7 @@ test "meeting it brings one promotion, and a longer tie" {
   tie_knot(tab, "CRLC")
   expect tab.count(css(".invitation .met")) == 3
   tab.press("space")
-  wait(1s)
+  wait(2s)
   expect tab.is_visible("Promoted to Junior Clerk!")
   expect tab.has_text(css(".perk"), "80 cm of cotton, enough for 5 wraps")
 

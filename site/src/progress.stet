@@ -1,11 +1,13 @@
-// The collection, which the browser keeps between visits.
+// The collection and the promotions that have been accepted, which the browser keeps between
+// visits.
 import json
 import storage
-import ./career { fits_a_tie }
+import ./career { Occasion, fits_a_tie, occasions_won, promotion_due }
 import ./collection { Collection }
 import ./knot { Knot }
 
 const save_key = "collection"
+const accepted_key = "accepted-promotions"
 
 live saved = storage.slot(save_key, Collection(), from_text: read_save)
 live other_tabs = storage.watch(save_key, on.outside_change: put_back_lost_knots())
@@ -20,8 +22,18 @@ live spare = storage.slot(
   shows_notice: false,
 )
 
+// How many promotions have been accepted. A collection that was saved with no such count is taken
+// to have had all that it has won.
+live accepted = storage.slot(accepted_key, 0, area: :unsent)
+live other_acceptances = storage.watch(accepted_key, on.outside_change: catch_up_with_acceptances())
+live accepted_count = @accepted.found else occasions_won(@found.knots)
+
 pub live found = @saved.value
 pub live is_unreadable = @saved.is_unreadable
+pub live waiting_promotion = promotion_due(@found, @accepted_count)
+
+// How many times this page has put lost knots back.
+pub var recoveries = 0
 
 // Decoding checks the claims of Knot and Collection, which don't know how long the ties are.
 fn read_save(text: Str) -> Collection? {
@@ -34,6 +46,13 @@ fn read_save_now() -> Collection? { read_save(try Storage.get(:local, save_key))
 // Returns whether the knot is a discovery.
 pub fn record(knot: Knot) -> Bool {
   put_back_lost_knots()
+
+  // The count is saved ahead of the knot, or a promotion that the knot wins would pass for
+  // accepted.
+  @saved.read_again()
+  catch_up_with_acceptances()
+  @accepted.set(@accepted_count)
+
   is_discovery = @saved.change(it => it.add(knot))
   @spare.set(@found)
   is_discovery
@@ -46,6 +65,19 @@ fn put_back_lost_knots() {
   if newest.has_all(@spare.value) and not @saved.has_failed { return }
   newest.add_all(@spare.value)
   @saved.set(newest)
+  @recoveries += 1
+}
+
+// Accepts this promotion, and any before it.
+pub fn accept(won: Occasion) {
+  catch_up_with_acceptances()
+  @accepted.set(max(@accepted_count, Int(won) + 1))
+}
+
+// The slot misses another tab's write if this tab was frozen, or if its own last save failed.
+pub fn catch_up_with_acceptances() {
+  saved_count = Storage.get(:unsent, accepted_key)?.to_int() else return
+  if @accepted.found is none or saved_count > @accepted.value { @accepted.set(saved_count) }
 }
 
 // After a crash, the spare comes back a moment after the page has opened.

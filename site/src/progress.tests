@@ -137,6 +137,9 @@ test "whatever becomes of the save between visits, the knots and the rank come b
   left_behind = each(some(save_of([oriental])), some(`{"kn`), none)
   tab = open_game_with("LRC LRLC")
   tie_knot(tab, "CRLC")
+  tab.press("space")
+  wait(2s)
+  tab.click("Accept graciously")
   whole = tab.stored(:local, "collection")
   undo_saves(tab, left_behind)
   expect tab.is_visible("Collection: 3") and tab.stored(:local, "collection") == whole

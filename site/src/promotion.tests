@@ -152,3 +152,92 @@ test "a promotion that's accepted in one tab is shown in no other" {
   if not is_showing { first.click("Untie") }
   always(() => announced(first) is none, () => wait(300ms))
 }
+
+test "a tab that didn't hear of an acceptance neither announces it nor undoes it" {
+  tab = win_the_interview()
+  tab.store(:unsent, "accepted-promotions", "1", is_heard: false)
+  tab.press("space")
+  always(() => announced(tab) is none, () => wait(1s))
+  tab.store(:unsent, "accepted-promotions", "2", is_heard: false)
+  tie_knot(tab, "RLC")
+  expect tab.stored(:unsent, "accepted-promotions") == "2"
+}
+
+test "an idle second tab takes the longer tie, and leaves the story until its next try" {
+  first = open_game_with("LRLC CLRC")
+  second = open_game()
+  tie_knot(first, "LRC")
+  expect second.has_text(css(".lengths"), "= 80 cm") and announced(second) is none
+  second.click("Untie")
+  wait(1s)
+  expect announced(second) == first_promotion
+}
+
+test "an older collection's next promotion is announced, and its earlier one never is" {
+  tab = open_game()
+  old_save = json.encode(collection_of("LRLC CLRC LRC LCLRC RLRLC"))
+  tab.store(:local, "collection", old_save, is_heard: false)
+  tie_knot(tab, "LRC")
+  tab.reload()
+  expect tab.is_visible("Collection: 5") and announced(tab) is none
+  tie_knot(tab, "RLC")
+  tab.reload()
+  expect announced(tab) == "Promoted to Manager!"
+}
+
+test "of several promotions the latest is announced, and Escape accepts them all at once" {
+  tab = open_game_with("CLRC LRC RLC LCLRC RLRLC")
+  tie_knot(tab, "LRLC")
+  tab.reload()
+  expect announced(tab) == "Promoted to Manager!"
+  tab.press("escape")
+  always(() => announced(tab) is none, () => wait(300ms))
+  tab.reload()
+  expect announced(tab) is none and tab.has_text(css(".lengths"), "= 100 cm")
+}
+
+test "a promotion is announced when a crash gives back its knot just after the page opens" {
+  tab = open_game_with("LRLC CLRC")
+  wait(100ms)
+  tab.store(:unsent, "accepted-promotions", "0")
+  tab.store(:unsent, "spare-collection", json.encode(collection_of("LRLC CLRC LRC")))
+  expect announced(tab) == first_promotion
+}
+
+test "with the storage full, a promotion is accepted once, and that's saved with the next tuck" {
+  tab = win_the_interview()
+  tab.set_storage_full(true)
+  go_on(tab)
+  tab.press("escape")
+  always(() => announced(tab) is none, () => wait(500ms))
+  tab.set_storage_full(false)
+  tie_knot(tab, "RLC")
+  tab.reload()
+  expect tab.is_visible("Collection: 4") and announced(tab) is none
+}
+
+test "time in a hidden tab isn't part of a promotion's first second" {
+  tab = win_the_interview()
+  tab.reload()
+  tab.hide()
+  wait(5s)
+  tab.show()
+  wait(500ms)
+  tab.press("space")
+  expect announced(tab) == first_promotion
+  wait(1s)
+  tab.press("space")
+  expect announced(tab) is none
+}
+
+test "after a stray click beside its button, Space still accepts a promotion" {
+  set_time_limit(120s)
+  tab = win_the_interview()
+  go_on(tab)
+  tab.point_at(css(".story"), 20.0, 10.0)
+  tab.pointer_down()
+  tab.pointer_up()
+  wait(2s)
+  tab.press("space")
+  expect announced(tab) is none and drawn_wraps(tab) == ""
+}
