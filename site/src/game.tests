@@ -71,3 +71,33 @@ test "at any frame rate, a press tries the tuck just when it lasts 0.55 s" {
     }
   }
 }
+
+fn is_untouched(tab: BrowserTab) -> Bool {
+  drawn_wraps(tab) == "" and tab.is_visible("Stirs: 0 of 3")
+}
+
+test "a double click to go on begins a clean try, and a press half a second later wraps" {
+  tab = open_game()
+  tie_knot(tab, "LRC")
+  tab.double_click(css("#stage"))
+  expect is_untouched(tab) and tab.count(css(".knot-card")) == 0
+  wait(500ms)
+  tab.click(css("#stage"))
+  expect drawn_wraps(tab) == "C"
+}
+
+test "a double click on Guide me leaves the guided knot to be begun" {
+  set_time_limit(120s)
+  tab = open_game()
+
+  // The first click scrolls the stage to where the tile was.
+  tab.hover("Guide me through LRC")
+  expect tab.bounding_box("Guide me through LRC").height > 0.0  // Only Chromium scrolls.
+  for _ in 0..2 {
+    tab.pointer_down()
+    tab.pointer_up()
+    wait(100ms)
+  }
+
+  expect is_untouched(tab) and tab.is_visible("For the Oriental, press as the tie swings left.")
+}
