@@ -1,5 +1,5 @@
 import test_tabs { BrowserTab, css, wait }
-import ./player { drawn_wraps, open_game, tie_knot, tuck, wrap }
+import ./player { drawn_wraps, open_game, open_game_with, tie_knot, tuck, wrap }
 
 with test_tabs
 
@@ -100,4 +100,73 @@ test "a double click on Guide me leaves the guided knot to be begun" {
   }
 
   expect is_untouched(tab) and tab.is_visible("For the Oriental, press as the tie swings left.")
+}
+
+type Start = after_a_knot | after_waking | out_of_cloth | untie | guide | tile | promotion
+
+// Gives a tab whose player has just started a try with a click.
+fn start_a_try(start: Start) -> BrowserTab {
+  tab = if start == :promotion { open_game_with("LRLC CLRC") } else { open_game() }
+  match start {
+    :after_a_knot => tie_knot(tab, "LRC")
+    :after_waking => for _ in 0..3 { tuck(tab) }
+    :out_of_cloth => wrap(tab, "LRLR")
+    :untie | :guide | :tile => wrap(tab, "L")
+    :promotion => {
+      tie_knot(tab, "LRC")
+      tab.press("space")
+      wait(2s)
+    }
+  }
+
+  tab.set_frame_rate(60)
+  tab.click(match start {
+    :after_a_knot | :after_waking | :out_of_cloth => css("#stage")
+    :untie => "Untie"
+    :guide => css(".invitation button")
+    :tile => "Guide me through RLC"
+    :promotion => "Accept graciously"
+  })
+
+  tab
+}
+
+test "however the player starts a try, it rests for just 0.4 s" {
+  set_time_limit(120s)
+  tab = start_a_try(each(Start.all))
+  at_rest = tab.attribute(css(".blade"), "transform")
+  for gap in [0ms, 120ms, 120ms, 120ms] {
+    wait(gap)
+    tab.click(css("#stage"))
+    tab.press("space")
+    expect is_untouched(tab) and tab.attribute(css(".blade"), "transform") == at_rest
+  }
+
+  wait(90ms)
+  tab.click(css("#stage"))
+  expect drawn_wraps(tab) == "C"
+}
+
+type Uncovering = collection_link | rules_link | beside_a_close_up
+
+test "whatever a click moves out of the way, its second half doesn't press the stage" {
+  set_time_limit(120s)
+  uncovering = each(Uncovering.all)
+  tab = open_game_with("LRC")
+  tab.resize(1280, 1300)
+  expect tab.bounding_box(css("#stage")).height > 0.0  // Only Chromium scrolls.
+  if uncovering == :beside_a_close_up { tab.click("The Oriental") }
+  match uncovering {
+    :collection_link => tab.hover("Collection: 1")
+    :rules_link => tab.hover("Rules")
+    :beside_a_close_up => tab.point_at(css("dialog"), -200.0, 100.0)
+  }
+
+  // Only the third click is too late to be part of a double click.
+  for (gap, wraps) in [(0ms, 0), (300ms, 0), (500ms, 1)] {
+    wait(gap)
+    tab.pointer_down()
+    tab.pointer_up()
+    expect (gap, drawn_wraps(tab).size) == (gap, wraps) and tab.is_visible("Stirs: 0 of 3")
+  }
 }
