@@ -27,7 +27,6 @@ It's HTML and SVG, written in Stet, whose pages are experimental. It has only be
 ## Questions for the owner
 
 - **Must the two sides come straight before the center?** They must now, as in a real knot, so left, center, right, center slips. The brief could also mean anywhere earlier, which would make more than 254 knots.
-- **Should a new try ignore presses for a moment?** Every press counts now, so a double click to go on, or on "Guide me", wraps the center too. The other way is to begin with a rest, and drop a quick first press.
 - **Should "Guide me" ask before it unties a knot in progress?** It doesn't now.
 - **Should the good knots in a damaged save be rescued?** If there's no spare, one bad knot now empties the collection. The other way is to drop just that knot.
 - **Should Space and Enter press with Ctrl or Alt held?** They do now, which takes those shortcuts from the browser.
@@ -46,6 +45,7 @@ These are proved for every sequence of wraps and presses. What's in the last col
 | A short press wraps the region that it was aimed at, unless that's a repeat or there's no cloth. The end stays still during a press or a rest. | attempt.stet | Turning keys, clicks and touches into presses. |
 | A press that lasts 0.55 s tries the tuck once. That gives the knot that was wrapped if it can hold, and otherwise slips. | attempt.stet | Measuring the time, by frames and by the press's own events. |
 | A canceled press does nothing, and nor does a short one that begins in the 0.4 s rest after a move. | attempt.stet | Noticing an interruption. |
+| In a try that opens with a rest, a short press that begins in the first 0.4 s neither wraps nor stirs. | attempt.stet | Which tries open with one. |
 | A repeat or a slipped tuck adds one stir, and nothing else in a try changes the count. | attempt.stet | |
 | A try ends just when a tuck holds, at the third stir, or when the cloth runs out and no tuck would hold. No wrap or tuck follows. | attempt.stet | Starting the next try. |
 | Working out a move never panics or hangs. | attempt.stet | The rest of the page. |
@@ -75,6 +75,8 @@ The tests run the code for sound, but nobody has listened to it. They draw a fra
 - A knot may begin in any region, and always begins over. Left and right are the player's, and a mirror image is another discovery.
 - Symmetry is the cloth on the lighter side over that on the heavier, rounded down. Wraps take 6, 8, 10 cm and so on, which makes 100% a small puzzle.
 - The swing stops while a press lasts, and for 0.4 s after each move. A short press in that rest is ignored, so a double click isn't a repeat.
+- A try that the player starts, by going on, Untie, "Guide me" or accepting a promotion, opens with the same rest. The first try after the page opens has none.
+- The stage ignores the pointer for 0.4 s after the Collection or Rules link is followed or a knot's close-up is closed, since those can leave it under the second half of a double click.
 - Under ten frames a second, the swing, the rest and the ring slow down. A press of 0.55 s still tries the tuck, at the latest when it's let go.
 - Space and Enter are left to the browser once two thirds of the stage have been scrolled away.
 - A reload keeps the collection, and drops the knot in progress.

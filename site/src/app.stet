@@ -29,8 +29,10 @@ view Page() {
     <header id="top" class="masthead">
       <h1>"The Ambitious Necktie"</h1>
       <p class="rank">"Rank: " <b>{rank_of(progress.found)}</b></p>
-      <a href="#collection">"Collection: {progress.found.knots.size}"</a>
-      <a href="#rules">"Rules"</a>
+      <a href="#collection" on.click={game.ignore_second_click()}>
+        "Collection: {progress.found.knots.size}"
+      </a>
+      <a href="#rules" on.click={game.ignore_second_click()}>"Rules"</a>
       <Options/>
     </header>
     if progress.is_unreadable {

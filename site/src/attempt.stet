@@ -7,7 +7,8 @@ import ./tie { Tie }
 pub const stirs_to_wake = 3
 const long_press_seconds = 0.55
 
-// After each move the swing rests for this long, while the move is acted out.
+// After each move the swing rests for this long, while the move is acted out. A try may open with
+// such a rest too.
 const rest_seconds = 0.4
 
 pub type Move = wrapped(Region) | repeated(Region) | too_short | slipped | tucked(Knot)
@@ -38,11 +39,13 @@ pub type Attempt {
   claim 0 <= @stirs <= 3
   claim if @last_move is some(:tucked(_)) { @stirs < 3 }
 
-pub fn Attempt.new(occasion: Occasion) -> Attempt {
+pub fn Attempt.new(occasion: Occasion, is_resting: Bool = false) -> Attempt {
   claim result.occasion == occasion and result.tie.wraps.is_empty() and result.stirs == 0
   claim result.ending() is none and result.held is none
+  claim result.rest_left == (if is_resting { 0.4 } else { 0.0 })
 
-  Attempt { occasion, tie: Tie(occasion.length) }
+  rest_left = if is_resting { rest_seconds } else { 0.0 }
+  Attempt { occasion, tie: Tie(occasion.length), rest_left }
 }
 
 pub fn Attempt.ending(self) -> Ending? {
@@ -75,6 +78,8 @@ pub fn Attempt.press_seconds(self) -> F64 { @held?.seconds else 0.0 }
 
 // How near the press is to being a long one, from 0 to 1.
 pub fn Attempt.press_progress(self) -> F64 { @press_seconds() / long_press_seconds }
+
+pub fn Attempt.is_resting(self) -> Bool { @rest_left > 0.0 }
 
 // How much of the last move has been acted out, from 0 to 1.
 pub fn Attempt.move_progress(self) -> F64 { 1.0 - @rest_left / rest_seconds }
@@ -197,4 +202,21 @@ fn Attempt.record(edit self, move: Move) {
   if move is :repeated(_) | :slipped { @stirs += 1 }
   @last_move = move
   @rest_left = rest_seconds
+}
+
+// A try that opened with a rest, after a press that began `gap` seconds in and was held for
+// `length`.
+spec fn after_early_press(occasion: Occasion, gap: F64, length: F64) -> Attempt {
+  var attempt = Attempt(occasion, is_resting: true)
+  _ = attempt.advance(gap)
+  attempt.press()
+  _ = attempt.advance(length)
+  _ = attempt.release()
+  attempt
+}
+
+pub proof fn a_double_click_spoils_no_try(occasion: Occasion, gap: F64, length: F64) {
+  require 0.0 <= gap < 0.4 and 0.0 <= length < 0.55
+  claim after_early_press(occasion, gap, length).tie.wraps.is_empty()
+  claim after_early_press(occasion, gap, length).stirs == 0
 }

@@ -37,6 +37,7 @@ live has_try_begun = @attempt.last_move is not none or @grip is not none
 // `at_ms` is the event's time, on the clock that frames use.
 pub fn press(take input: Input, at_ms: F64) {
   if @grip is not none and @ending is none { return }
+  if input is :pointer(_) and ignore_second_click.running { return }
   moves_on = @ending is not none and @attempt.move_progress() == 1.0
   @grip = Grip { input, began_ms: at_ms, moves_on }
   @attempt.press()
@@ -71,6 +72,13 @@ fn react_to(move: Move) {
   sound.play_move(move, @tie.wraps)
 }
 
+// For a click that may leave the stage under the pointer, and doesn't start a try with its rest.
+pub action ignore_second_click() {
+  restart if running
+
+  await sleep(400ms)
+}
+
 pub fn interrupt(input: Input) {
   if @grip?.input == input { cancel_press() }
 }
@@ -82,7 +90,7 @@ fn cancel_press() {
 
 pub fn start_over() {
   @grip = none
-  @attempt = Attempt(dream_of(progress.found))
+  @attempt = Attempt(dream_of(progress.found), is_resting: true)
   Window.focus("stage")
   if progress.waiting_promotion is not none { announce_promotion() }
 }
@@ -138,7 +146,8 @@ task keep_announcement_current {
 task catch_up_with_wins {
   restart on occasions_won(progress.found.knots)
 
-  if not @has_try_begun { @attempt = Attempt(dream_of(progress.found)) }
+  if @has_try_begun { return }
+  @attempt = Attempt(dream_of(progress.found), is_resting: @attempt.is_resting())
 }
 
 task keep_swinging {

@@ -1,4 +1,6 @@
+import json
 import test_tabs { BrowserTab, css, wait }
+import ./helpers { collection_of }
 import ./player { drawn_wraps, open_game, open_game_with, tie_knot, tuck, wrap }
 
 with test_tabs
@@ -53,7 +55,8 @@ test "a press of a second tucks on a screen that draws four frames a second" {
 test "at any frame rate, a press tries the tuck just when it lasts 0.55 s" {
   set_time_limit(120s)
   tab = open_game()
-  tab.set_frame_rate(each(4, 7, 12, 60))
+  frame_rate = each(4, 7, 12, 60)
+  tab.set_frame_rate(frame_rate)
   is_key = each(true, false)
   tab.hover(css("#stage"))
   for delay in [10ms, 80ms, 135ms] {
@@ -67,6 +70,7 @@ test "at any frame rate, a press tries the tuck just when it lasts 0.55 s" {
       (wraps, stirs) = if length < 550ms { (1, 0) } else { (0, 1) }
       expect drawn_wraps(tab).size == wraps and tab.is_visible("Stirs: {stirs} of 3")
       tab.click("Untie")
+      wait(if frame_rate < 10 { 1500ms } else { 500ms })  // A rest is slower when frames are few.
       tab.hover(css("#stage"))
     }
   }
@@ -169,4 +173,19 @@ test "whatever a click moves out of the way, its second half doesn't press the s
     tab.pointer_up()
     expect (gap, drawn_wraps(tab).size) == (gap, wraps) and tab.is_visible("Stirs: 0 of 3")
   }
+}
+
+test "a long press that begins in a try's opening rest still tries the tuck" {
+  tab = open_game()
+  tab.click("Untie")
+  tuck(tab)
+  expect drawn_wraps(tab) == "" and tab.is_visible("Stirs: 1 of 3")
+}
+
+test "a longer tie that's earned in another tab doesn't cut short a try's opening rest" {
+  tab = open_game_with("LRLC CLRC")
+  tab.click("Untie")
+  tab.store(:local, "collection", json.encode(collection_of("LRLC CLRC LRC")))
+  tab.click(css("#stage"))
+  expect tab.has_text(css(".lengths"), "= 80 cm") and is_untouched(tab)
 }

@@ -93,6 +93,7 @@ test "saving goes on once there's room, although another tab saved first" {
   tab.store(:local, "collection", theirs)
   expect tab.is_visible("Collection: 2")
   tab.press("space")
+  wait(500ms)
   tie_knot(tab, "CLRC")
   tab.reload()
   expect tab.is_visible("Collection: 3")
@@ -117,6 +118,7 @@ test "whatever becomes of the save, an open page keeps its knots, and saves them
   }
 
   tab.press("space")
+  wait(500ms)
   tie_knot(tab, "CLRC")
   expect tab.stored(:local, "collection")?.contains(oriental) == true
   expect tab.stored(:local, "collection.unread")

@@ -183,6 +183,7 @@ test "whatever another input does meanwhile, a long press tries its one tuck" {
     if is_key { tab.key_up("space") } else { tab.pointer_up() }
     expect (meddling, mood(tab), drawn_wraps(tab)) == (meddling, some("troubled"), "")
     tab.click("Untie")
+    wait(500ms)
   }
 }
 
@@ -222,6 +223,7 @@ test "wherever the page and the focus are, a key wraps just when a third of the 
   (key, has_focus) = each(("space", false), ("enter", true))
   for (share, wraps) in [(0.9, 1), (0.4, 1), (0.25, 0), (-0.2, 0)] {
     tab.click("Untie")
+    wait(500ms)
     if not has_focus { tab.click(css("h1")) }
     stage = tab.bounding_box(css("#stage"))
     tab.scroll_by(css("#stage"), 0.0, stage.y + (1.0 - share) * stage.height)
@@ -236,6 +238,7 @@ test "the advice says when the cloth has run out, and Untie gives Space back to 
   wrap(tab, "LRLR")
   expect tab.has_text(css(".advice"), "The cloth ran out")
   tab.click("Untie")
+  wait(500ms)
   wrap(tab, "C")
   expect drawn_wraps(tab) == "C"
 }
