@@ -121,7 +121,7 @@ def main():
 
     shorter = [knot for size in range(3, 9) for knot in knots_of_size(size)]
     is_smooth = True
-    for width, found in [(1280, 1)]:
+    for width, found in itertools.product([1280, 390], [1, 128]):
         with open_game(f"http://127.0.0.1:{server.server_port}/", shorter + knots_of_size(9)[:found], width) as tab:
             title = f"{width} px wide, {found} of 128 found:"
             if "--rates" in sys.argv:
