@@ -65,6 +65,7 @@ These are only tested too:
 - There are 254 knots, and each has a name of its own.
 - The figures, advice and drawings that the page shows.
 - Saving, with two tabs, a damaged save, full storage or a killed browser. For the last, the tests undo the writes that a kill can undo.
+- The book's fullest page adds little to the cost of a frame. test/swing_speed.py times that in Chromium. After `stet build`, `SITE=site/tmp/site test/swing_speed.py --rates` gives the frame rates with the processor slowed six times.
 
 A save is checked at run time, whenever it's read. If it's garbled, lists a knot twice, or has one with a repeat, an ending that would slip or more than nine wraps, the collection comes from the spare. If there's none, it starts empty and the player is told. The next save sets the damaged text aside, under the storage key `collection.unread`.
 

@@ -18,6 +18,10 @@
   list-style: none;
   margin: 0;
   padding: 0;
+
+  /* This gives the tiles a layer of their own, so that they aren't repainted with each frame of the
+     swing. Naming transform would too, but it shifts them by part of a pixel. */
+  will-change: opacity;
 }
 .tiles li { display: grid; margin: 0; }
 
