@@ -277,3 +277,15 @@ test "the last wrap's region is barred, and a ring fills during a long press" {
   wait(400ms)
   expect tab.count(css(".ring")) == 0
 }
+
+test "Ctrl+Space and Alt+Enter wrap nothing, but Ctrl doesn't spoil a press that has begun" {
+  tab = open_game()
+  for keys in ["ctrl+space", "alt+enter"] { tab.press(keys) }
+  expect drawn_wraps(tab) == ""
+  wait_for_swing(tab, :left)
+  tab.key_down("space")
+  tab.key_down("ctrl")
+  wait(200ms)
+  tab.key_up("space")
+  expect drawn_wraps(tab) == "L"
+}
