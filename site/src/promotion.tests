@@ -241,3 +241,20 @@ test "after a stray click beside its button, Space still accepts a promotion" {
   tab.press("space")
   expect announced(tab) is none and drawn_wraps(tab) == ""
 }
+
+test "a key that goes down with Ctrl, Alt or Meta neither goes on nor accepts a promotion" {
+  set_time_limit(120s)
+  shortcuts = ["ctrl", "alt", "meta"].flat_map(held => ["{held}+space", "{held}+enter"])
+  tab = win_the_interview()
+
+  // Only Chromium lets these keys click a button.
+  expect tab.bounding_box(css("#stage")).height > 0.0
+  for keys in shortcuts { tab.press(keys) }
+  expect tab.is_visible("New discovery!")
+  go_on(tab)
+  wait(2s)
+  for keys in shortcuts { tab.press(keys) }
+  expect announced(tab) == first_promotion
+  tab.press("enter")
+  expect announced(tab) is none
+}

@@ -289,3 +289,33 @@ test "Ctrl+Space and Alt+Enter wrap nothing, but Ctrl doesn't spoil a press that
   tab.key_up("space")
   expect drawn_wraps(tab) == "L"
 }
+
+test "a key presses just if Ctrl, Alt and Meta are up as it goes down, whatever comes after" {
+  set_time_limit(120s)
+  key = each("space", "enter")
+  modifier = each("ctrl", "alt", "meta", "shift")
+  tab = open_game()
+  for (is_first, has_focus) in [(true, true), (true, false), (false, true), (false, false)] {
+    for (length, outcome) in [(100ms, (1, "peaceful")), (400ms, (0, "troubled"))] {
+      if not has_focus { tab.click(css("h1")) }
+      if is_first { tab.key_down(modifier) }
+      tab.key_down(key)
+      wait(length)
+      if is_first { tab.key_up(modifier) } else { tab.key_down(modifier) }
+      tab.key_repeat(key)
+      wait(length)
+      tab.key_up(key)
+      if not is_first { tab.key_up(modifier) }
+
+      (wraps, expected_mood) = if is_first and modifier != "shift" {
+        (0, "peaceful")
+      } else {
+        outcome
+      }
+
+      expect drawn_wraps(tab).size == wraps and mood(tab) == expected_mood
+      tab.click("Untie")
+      wait(500ms)
+    }
+  }
+}
