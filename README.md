@@ -29,7 +29,6 @@ It's HTML and SVG, written in Stet, whose pages are experimental. It has only be
 - **Must the two sides come straight before the center?** They must now, as in a real knot, so left, center, right, center slips. The brief could also mean anywhere earlier, which would make more than 254 knots.
 - **Should "Guide me" ask before it unties a knot in progress?** It doesn't now.
 - **Should the good knots in a damaged save be rescued?** If there's no spare, one bad knot now empties the collection. The other way is to drop just that knot.
-- **Should Space and Enter press with Ctrl or Alt held?** They do now, which takes those shortcuts from the browser.
 
 ## The rules
 
@@ -80,6 +79,7 @@ The tests run the code for sound, but nobody has listened to it. They draw a fra
 - The stage ignores the pointer for 0.4 s after the Collection or Rules link is followed or a knot's close-up is closed, since those can leave it under the second half of a double click.
 - Under ten frames a second, the swing, the rest and the ring slow down. A press of 0.55 s still tries the tuck, at the latest when it's let go.
 - Space and Enter are left to the browser once two thirds of the stage have been scrolled away.
+- Space or Enter that goes down with Ctrl, Alt or Meta held is left to the browser, and neither presses nor accepts a promotion. A press that has begun ends when its key comes up, whatever is held by then.
 - A reload keeps the collection, and drops the knot in progress.
 - Each tuck also saves a spare of the collection, which outlasts a crash, and knots that the save loses are put back from it. So starting afresh takes clearing all of the site's data.
 - If the storage is full or refused, the player is told. The knots stay until the page is closed, and are saved with the next tuck once there's room.

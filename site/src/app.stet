@@ -24,7 +24,7 @@ claim never uses progress.accept except [game.accept_promotion]
 claim never uses sound.pluck except [sound.play]
 
 view Page() {
-  <main on.keydown={press_key(event)} on.keyup={game.release(:key(event.key), event.time_stamp)}>
+  <main on.keydown={press_key(event)} on.keyup={game.release(:key(event.code), event.time_stamp)}>
     <Weaves/>
     <header id="top" class="masthead">
       <h1>"The Ambitious Necktie"</h1>

@@ -10,7 +10,8 @@ import ./sound
 // A hidden tab gets no frames, so a longer gap than this is cut short.
 const longest_frame_ms = 100.0
 
-pub type Input = key(Text) | pointer(id: Int)
+// A key goes by its code, since its name can change while it's down, as Space's does with Option.
+pub type Input = key(code: Text) | pointer(id: Int)
 
 // The key or the finger that's down. Any other is ignored until it's let go. A press that began
 // after the try had ended moves on to the next, and the one that ended it doesn't.

@@ -4,6 +4,7 @@ import widgets/dialog
 import ./career { Occasion }
 import ./pictures/cloth { cloth_for }
 import ./pictures/dream { Dream }
+import ./stage { is_shortcut }
 
 // For this long, only Escape accepts a promotion.
 const reading_time = 1s
@@ -20,8 +21,8 @@ table story_of(occasion: Occasion) -> Str {
 pub view Promotion(won: Occasion, on.close) {
   var is_ready = false
 
-  // Whether the press that's under way began when the button was ready. It's none between presses,
-  // and so for a screen reader's click.
+  // Whether the press that's under way may accept, which is settled as it begins. It's none between
+  // presses, and so for a screen reader's click.
   var press_counts: Bool? = none
 
   // A hidden tab shows nobody the story.
@@ -34,7 +35,7 @@ pub view Promotion(won: Occasion, on.close) {
   }
 
   fn note_key(event: KeyEvent) {
-    if not event.repeat { @press_counts = @is_ready }
+    if not event.repeat { @press_counts = @is_ready and not is_shortcut(event) }
 
     // This key has been down since before the story appeared, or since a click that didn't count.
     if @press_counts is none { @press_counts = false }

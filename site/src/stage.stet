@@ -19,12 +19,14 @@ fn is_scrolled_away() -> Bool {
   stage.y + stage.height < stage.height / 3.0
 }
 
-// Space and Enter both press, unless they're meant for another control or to page down.
+pub fn is_shortcut(event: KeyEvent) -> Bool { event.ctrl or event.alt or event.meta }
+
+// Space and Enter both press, unless they're meant for another control, the browser or paging down.
 pub fn press_key(event: KeyEvent) {
   if not event.target_is_self or event.key is not " " | "Enter" { return }
-  if is_scrolled_away() { return }
+  if is_shortcut(event) or is_scrolled_away() { return }
   event.prevent_default()
-  if not event.repeat { game.press(:key(event.key), event.time_stamp) }
+  if not event.repeat { game.press(:key(event.code), event.time_stamp) }
 }
 
 pub view Stage() {
