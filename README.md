@@ -43,6 +43,7 @@ These are proved for every sequence of wraps and presses. What's in the last col
 | The end aims left or right just when it's more than 20° to that side, which is where the fan's slices meet. | swing.stet, attempt.stet | The swing's path and speed, and drawing the end and the lit slice at their angles. |
 | A short press wraps the region that it was aimed at, unless that's a repeat or there's no cloth. The end stays still during a press or a rest. | attempt.stet | Turning keys, clicks and touches into presses. |
 | A press that lasts 0.55 s tries the tuck once. That gives the knot that was wrapped if it can hold, and otherwise slips. | attempt.stet | Measuring the time, by frames and by the press's own events. |
+| No frame counts more time toward a press than has passed since the press began. | game.stet | Noting when it began, and what's added as it's let go. |
 | A canceled press does nothing, and nor does a short one that begins in the 0.4 s rest after a move. | attempt.stet | Noticing an interruption. |
 | In a try that opens with a rest, a short press that begins in the first 0.4 s neither wraps nor stirs. | attempt.stet | Which tries open with one. |
 | A repeat or a slipped tuck adds one stir, and nothing else in a try changes the count. | attempt.stet | |
@@ -68,7 +69,7 @@ These are only tested too:
 
 A save is checked at run time, whenever it's read. If it's garbled, lists a knot twice, or has one with a repeat, an ending that would slip or more than nine wraps, the collection comes from the spare. If there's none, it starts empty and the player is told. The next save sets the damaged text aside, under the storage key `collection.unread`.
 
-The tests run the code for sound, but nobody has listened to it. They draw a frame at every step, so none begins a press between two frames.
+The tests run the code for sound, but nobody has listened to it. The test browsers draw a frame at every step, so a press that begins between two frames is tested without a page.
 
 ## Where the brief was silent
 

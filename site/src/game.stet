@@ -52,11 +52,19 @@ pub fn release(input: Input, at_ms: F64) {
 
   // Frames that are few or late count less than the whole of a press.
   uncounted = (at_ms - ended.began_ms) / 1000.0 - @attempt.press_seconds()
-  if uncounted > 0.0 { let_time_pass(uncounted) }
+  if uncounted > 0.0 { let_time_pass(uncounted, at_ms) }
   if @attempt.release() is some(move) { react_to(move) }
 }
 
-fn let_time_pass(seconds: F64) {
+fn let_time_pass(seconds: F64, until_ms: F64) {
+  // No time from before a press began counts toward its tuck.
+  proved require if @grip is some(held)
+      and seconds > 0.0
+      and until_ms.is_finite()
+      and held.began_ms.is_finite() {
+    seconds <= (until_ms - held.began_ms) / 1000.0
+  }
+
   if @attempt.advance(seconds, pace: options.pace) is some(move) { react_to(move) }
 }
 
@@ -155,12 +163,15 @@ task keep_swinging {
   var last_frame = await Window.next_frame()
   loop {
     now = await Window.next_frame()
-
-    // A press is only as old as the part of the frame that came after it.
-    since = max(last_frame, @grip?.began_ms else last_frame)
+    let_time_pass(frame_seconds(last_frame, now, @grip?.began_ms), now)
     last_frame = now
-    let_time_pass((now - since).clamp(0.0, longest_frame_ms) / 1000.0)
   }
+}
+
+// A press is only as old as the part of the frame that came after it.
+fn frame_seconds(last_frame: F64, now: F64, pressed_at: F64?) -> F64 {
+  since = max(last_frame, pressed_at else last_frame)
+  (now - since).clamp(0.0, longest_frame_ms) / 1000.0
 }
 
 // A key that's let go in another window is never reported.

@@ -76,6 +76,23 @@ test "at any frame rate, a press tries the tuck just when it lasts 0.55 s" {
   }
 }
 
+// This has no page, since the test browsers draw a frame just before every press.
+test "a press that begins between two frames is timed from when it began" {
+  began = each(90.0, 60.0, 10.0)
+  (length, expected) =
+    each((520.0, Move.wrapped(:center)), (545.0, Move.wrapped(:center)), (650.0, Move.slipped))
+  var trial = Attempt(:interview), now = 100.0, move: Move? = none
+  trial.press()
+  while move is none and now <= began + length {
+    move = trial.advance(frame_seconds(now - 100.0, now, began))
+    expect move is not none or (trial.press_seconds() - (now - began) / 1000.0).abs() < 1.0e-9
+    now += 100.0
+  }
+
+  expect (move else trial.release()) == expected
+  expect trial.stirs == (if expected == :slipped { 1 } else { 0 })
+}
+
 fn is_untouched(tab: BrowserTab) -> Bool {
   drawn_wraps(tab) == "" and tab.is_visible("Stirs: 0 of 3")
 }
