@@ -24,12 +24,6 @@ It's HTML and SVG, written in Stet, whose pages are experimental. It has only be
     stet prove --thorough
     stet test --thorough --scripts
 
-## Questions for the owner
-
-- **Must the two sides come straight before the center?** They must now, as in a real knot, so left, center, right, center slips. The brief could also mean anywhere earlier, which would make more than 254 knots.
-- **Should "Guide me" ask before it unties a knot in progress?** It doesn't now.
-- **Should the good knots in a damaged save be rescued?** If there's no spare, one bad knot now empties the collection. The other way is to drop just that knot.
-
 ## The rules
 
 These are proved for every sequence of wraps and presses. What's in the last column is only tested.
@@ -73,16 +67,19 @@ The tests run the code for sound, but nobody has listened to it. The test browse
 
 ## Where the brief was silent
 
+- The two sides must come straight before the center, as in a real knot, so left, center, right, center slips.
 - A knot may begin in any region, and always begins over. Left and right are the player's, and a mirror image is another discovery.
 - Symmetry is the cloth on the lighter side over that on the heavier, rounded down. Wraps take 6, 8, 10 cm and so on, which makes 100% a small puzzle.
 - The swing stops while a press lasts, and for 0.4 s after each move. A short press in that rest is ignored, so a double click isn't a repeat.
 - A try that the player starts, by going on, Untie, "Guide me" or accepting a promotion, opens with the same rest. The first try after the page opens has none.
+- "Guide me" unties a knot in progress without asking.
 - The stage ignores the pointer for 0.4 s after the Collection or Rules link is followed or a knot's close-up is closed, since those can leave it under the second half of a double click.
 - Under ten frames a second, the swing, the rest and the ring slow down. A press of 0.55 s still tries the tuck, at the latest when it's let go.
 - Space and Enter are left to the browser once two thirds of the stage have been scrolled away.
 - Space or Enter that goes down with Ctrl, Alt or Meta held is left to the browser, and neither presses nor accepts a promotion. A press that has begun ends when its key comes up, whatever is held by then.
 - A reload keeps the collection, and drops the knot in progress.
 - Each tuck also saves a spare of the collection, which outlasts a crash, and knots that the save loses are put back from it. So starting afresh takes clearing all of the site's data.
+- A damaged save with no spare isn't rescued knot by knot. One bad knot empties the collection.
 - If the storage is full or refused, the player is told. The knots stay until the page is closed, and are saved with the next tuck once there's room.
 - A promotion is announced when the page opens and when the player starts a try, until it's accepted in any tab. If several are waiting, the latest is announced, and accepting it accepts them all. There's no fanfare as the page opens, since a browser allows no sound then.
 - For a promotion's first second on screen, its button is dimmed and only Escape accepts it. A press that begins in that second doesn't count, however long it's held.
