@@ -48,7 +48,7 @@ These are proved for every sequence of wraps and presses. What's in the last col
 | Symmetry is the cloth wrapped on the lighter side as a percentage of that on the heavier, rounded down. Each side's total is the sum of its wraps. | knot.stet | The stars and the words for it. |
 | A dress code is met just when all its demands are: enough knots, the classic, and enough symmetry in a knot that fills the tie. "Your best" is the highest of that size. | career.stet | The figures in the table above, and spelling a knot's wraps to recognize the classic. |
 | Occasions are won in order, and a discovery never takes one away. The tie dreams of the first that isn't won, or else of the last. | career.stet | Ranks. |
-| The promotion that's due is the latest that has been won, unless it has been accepted. Only its announcement accepts one. | career.stet, app.stet | Saving the count of those accepted, showing the one that's due, and its first second. |
+| The promotion that's due is the latest that has been won, unless it has been accepted. | career.stet | Keeping the count of those accepted, showing the one that's due, and its first second. |
 | No tune is begun while the sound is off. One that has begun plays out. | sound.stet, app.stet | The button. |
 
 The proofs in app.stet, game.stet and sound.stet rely on Stet's experimental model of a page. Those about symmetry and occasions are for calls that return.
@@ -83,7 +83,9 @@ The tests run the code for sound, but nobody has listened to it. The test browse
 - If the storage is full or refused, the player is told. The knots stay until the page is closed, and are saved with the next tuck once there's room.
 - A promotion is announced when the page opens and when the player starts a try, until it's accepted in any tab. If several are waiting, the latest is announced, and accepting it accepts them all. There's no fanfare as the page opens, since a browser allows no sound then.
 - For a promotion's first second on screen, its button is dimmed and only Escape accepts it. A press that begins in that second doesn't count, however long it's held.
-- The count of accepted promotions is saved at each tuck and acceptance, and outlasts a crash. A collection that was saved without one announces nothing that it had already won. If the storage refuses an acceptance, it holds until the page is closed, and is saved with the next tuck.
+- The count of accepted promotions is saved at each tuck and acceptance, and outlasts a crash. It comes back a moment after the page opens, so a promotion that was accepted just before the crash can flash up until then.
+- A collection that was saved without that count announces nothing that it had already won.
+- If the storage refuses an acceptance, it holds until the page is closed, and is saved with the next tuck.
 - A try that hasn't begun takes the longer tie as soon as it's earned in another tab. The announcement waits for the next try.
 
 ## The code
