@@ -16,13 +16,39 @@ A one-button game. A necktie dreams of promotion, and practices on its sleeping 
 | State banquet | 140 cm | 18 | Windsor | 92% with 8 wraps |
 | Coronation | 160 cm | 22 | Balthus | 100% with 9 wraps |
 
-The browser keeps the collection. "Slow swing" halves the speed, at no cost.
+The browser keeps the collection and the medals. "Slow swing" halves the speed, at no cost.
 
 It's HTML and SVG, written in Stet, whose pages are experimental. It has only been tried in Chromium, and you need to see the swing to play.
 
     stet run --watch                 # serves it, with Node 22.15 or later
     stet prove --thorough
     stet test --thorough --scripts
+
+## Evenings out
+
+You can attend any occasion that you've won, as often as you like, in that occasion's own tie.
+
+| Occasion | Guests | Clock | Wraps asked for | Wishes in a request |
+|-|-|-|-|-|
+| Job interview | 3 | 1:30 | 3 or 4 | 1 |
+| Board meeting | 4 | 2:00 | 4 or 5 | 1 |
+| Society wedding | 5 | 3:00 | 5 or 6 | 1 |
+| Opera | 6 | 4:00 | 6 or 7 | 2 |
+| State banquet | 7 | 5:00 | 7 or 8 | 2 |
+| Coronation | 8 | 6:00 | 8 or 9 | 2 |
+
+- **Guests** come one at a time, each with a request drawn at random. A wish is for the region to begin in, the exact number of center wraps, the side with more cloth, or at least three or four stars.
+- **A knot pleases** if it meets the whole request and hasn't pleased anyone that evening. Otherwise the guest says all that's wrong, and waits. It's collected either way.
+- **The clock** runs throughout each try, and stops between tries and while the tab is hidden. "Slow swing" halves its speed. A tuck counts only if its ring closes with time left.
+- **Stirs** last all evening, and there's no "Guide me". A promotion's announcement and its tie wait until the evening is over.
+- **Pleasing the last guest** earns gold with half the time left and no stir, or else silver with a quarter left, or else bronze. The third stir, the clock or "Leave" ends the evening with no medal, and a reload drops it.
+- **Each occasion's best medal** is saved as it's earned. Six golds earn a closing story.
+
+These must always hold:
+
+- Every request can be met, with that evening's tie, by a knot that hasn't pleased anyone that evening.
+- A medal is earned only by pleasing every guest in time, and is never lost or lowered.
+- The rules of wrapping, tucking, length and discovery hold during an evening too.
 
 ## The rules
 
@@ -76,6 +102,7 @@ The tests run the code for sound, but nobody has listened to it. The test browse
 - The stage ignores the pointer for 0.4 s after the Collection or Rules link is followed or a knot's close-up is closed, since those can leave it under the second half of a double click.
 - Under ten frames a second, the swing, the rest and the ring slow down. A press of 0.55 s still tries the tuck, at the latest when it's let go.
 - Space and Enter are left to the browser once two thirds of the stage have been scrolled away.
+- After a click on one of the book's tabs, Space and Enter do what they did before it. A tab that's reached by the keyboard keeps its keys.
 - Space or Enter that goes down with Ctrl, Alt or Meta held is left to the browser, and neither presses nor accepts a promotion. A press that has begun ends when its key comes up, whatever is held by then.
 - A reload keeps the collection, and drops the knot in progress.
 - Each tuck also saves a spare of the collection, which outlasts a crash, and knots that the save loses are put back from it. So starting afresh takes clearing all of the site's data.
