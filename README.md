@@ -102,7 +102,7 @@ The tests run the code for sound, but nobody has listened to it. The test browse
 - The stage ignores the pointer for 0.4 s after the Collection or Rules link is followed or a knot's close-up is closed, since those can leave it under the second half of a double click.
 - Under ten frames a second, the swing, the rest and the ring slow down. A press of 0.55 s still tries the tuck, at the latest when it's let go.
 - Space and Enter are left to the browser once two thirds of the stage have been scrolled away.
-- After a click on one of the book's tabs, Space and Enter do what they did before it. A tab that's reached by the keyboard keeps its keys.
+- A click on one of the book's tabs leaves the focus nowhere and the page where it is, so Space still wraps while the stage shows. A tab that's reached by the keyboard keeps its keys.
 - Space or Enter that goes down with Ctrl, Alt or Meta held is left to the browser, and neither presses nor accepts a promotion. A press that has begun ends when its key comes up, whatever is held by then.
 - A reload keeps the collection, and drops the knot in progress.
 - Each tuck also saves a spare of the collection, which outlasts a crash, and knots that the save loses are put back from it. So starting afresh takes clearing all of the site's data.
