@@ -52,9 +52,12 @@ table others(region: Region) -> (Region, Region) {
 // All the knots of so many wraps. They grow backward from the two endings that hold a tuck.
 pub fn knots_of_size(size: Int) -> List<Knot> {
   require size >= 3
+  claim every knot in result { knot.wraps.size == size }
 
   var sequences: List<List<Region>> = [[:left, :right, :center], [:right, :left, :center]]
-  for _ in 3..size {
+  for grown in 3..size {
+    invariant every wraps in sequences { wraps.size == grown }
+
     sequences = sequences.flat_map(wraps => {
       (one, other) = others(wraps[0])
       [[one] + wraps, [other] + wraps]
