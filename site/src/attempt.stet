@@ -39,13 +39,15 @@ pub type Attempt {
   claim 0 <= @stirs <= 3
   claim if @last_move is some(:tucked(_)) { @stirs < 3 }
 
-pub fn Attempt.new(occasion: Occasion, is_resting: Bool = false) -> Attempt {
-  claim result.occasion == occasion and result.tie.wraps.is_empty() and result.stirs == 0
+// `stirs` are those that are left over from earlier tries.
+pub fn Attempt.new(occasion: Occasion, is_resting: Bool = false, stirs: Int = 0) -> Attempt {
+  proved require 0 <= stirs < stirs_to_wake
+  claim result.occasion == occasion and result.tie.wraps.is_empty() and result.stirs == stirs
   claim result.ending() is none and result.held is none
   claim result.rest_left == (if is_resting { 0.4 } else { 0.0 })
 
   rest_left = if is_resting { rest_seconds } else { 0.0 }
-  Attempt { occasion, tie: Tie(occasion.length), rest_left }
+  Attempt { occasion, tie: Tie(occasion.length), stirs, rest_left }
 }
 
 pub fn Attempt.ending(self) -> Ending? {
@@ -78,6 +80,12 @@ pub fn Attempt.press_seconds(self) -> F64 { @held?.seconds else 0.0 }
 
 // How near the press is to being a long one, from 0 to 1.
 pub fn Attempt.press_progress(self) -> F64 { @press_seconds() / long_press_seconds }
+
+// If the ring closes within the next `seconds`, how many of them come after it has.
+pub fn Attempt.seconds_past_ring(self, seconds: F64) -> F64 {
+  press = @held else return 0.0
+  max(0.0, press.seconds + seconds - long_press_seconds)
+}
 
 pub fn Attempt.is_resting(self) -> Bool { @rest_left > 0.0 }
 

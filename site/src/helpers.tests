@@ -3,6 +3,7 @@ import ./career { Occasion }
 import ./catalog { knots_of_size, sizes }
 import ./collection { Collection }
 import ./knot { Knot, Region, parse_wraps }
+import ./request { Request }
 
 pub fn wraps_of(code: Str) -> List<Region> {
   parse_wraps(code) else panic("{code} has a letter that isn't a region's")
@@ -49,4 +50,9 @@ pub fn attempt_after(code: Str, occasion: Occasion = :interview) -> Attempt {
   var attempt = Attempt(occasion)
   wrap_each(edit attempt, code)
   attempt
+}
+
+// The knots that would please a guest, given those that have pleased already.
+pub fn answers_to(request: Request, worn: [Knot]) -> List<Knot> {
+  knots_of_size(request.wraps).filter(knot => request.faults_of(knot, worn).is_empty())
 }
