@@ -28,8 +28,34 @@ pub type Evening {
   pub readonly seconds_left: F64,
   has_walked_out: Bool = false,
 }
+  claim 1 <= @requests.size <= guest_count(@attempt.occasion)
+  claim every request in @requests { request.suits(@attempt.occasion) }
+  // Each guest before this one was pleased, by a different knot that met the whole request.
+  claim @requests.size - 1 <= @worn.knots.size <= @requests.size
+  claim every i in 0..@worn.knots.size { @requests[i].is_met_by(@worn.knots[i]) }
+  // A guest who's waiting can be pleased.
+  claim if @worn.knots.size < @requests.size {
+    @requests[@requests.size - 1].can_be_met(@worn.knots)
+  }
+  // A guest who's pleased has the knot that did it on show.
+  claim if @worn.knots.size == @requests.size {
+    @attempt.last_move == :tucked(@worn.knots[@requests.size - 1])
+  }
+  // No knot is tucked once the clock has run out.
+  claim 0.0 <= @seconds_left <= seconds_allowed(@attempt.occasion)
+  claim if @attempt.last_move is some(:tucked(_)) { @seconds_left > 0.0 }
+  // No tie is changed, and no time or stir is given back.
+  claim every method {
+    @attempt.occasion == old @attempt.occasion
+      and @seconds_left <= old @seconds_left
+      and @attempt.stirs >= old @attempt.stirs
+  }
 
 pub fn Evening.new(occasion: Occasion, roll: Size) -> Evening {
+  claim result.attempt.occasion == occasion and result.attempt.stirs == 0
+  claim result.attempt.tie.wraps.is_empty() and result.worn.knots.is_empty()
+  claim result.seconds_left == seconds_allowed(occasion) and result.outcome() is none
+
   Evening {
     attempt: Attempt(occasion, is_resting: true),
     requests: [draw_request(occasion, [], roll)],
@@ -52,6 +78,26 @@ pub fn Evening.verdict(self) -> List<Fault>? {
 }
 
 pub fn Evening.outcome(self) -> Outcome? {
+  spec guests = 3 + Int(@attempt.occasion)
+  spec is_all_pleased = @worn.knots.size == guests
+  claim match result {
+    some(:earned(medal)) => is_all_pleased
+      and medal == medal_for(@seconds_left, seconds_allowed(@attempt.occasion), @attempt.stirs)
+    some(:woken) => not is_all_pleased and @attempt.stirs == 3
+    some(:out_of_time) => not is_all_pleased and @seconds_left == 0.0
+    some(:walked_out) => not is_all_pleased and @has_walked_out
+    none =>
+      not is_all_pleased and @attempt.stirs < 3 and @seconds_left > 0.0 and not @has_walked_out
+  }
+
+  // No medal goes to a player who has skipped a guest, run out of time or woken the owner.
+  claim if result is some(:earned(_)) {
+    @seconds_left > 0.0
+      and @attempt.stirs < 3
+      and @requests.size == guests
+      and every i in 0..guests { @requests[i].is_met_by(@worn.knots[i]) }
+  }
+
   if @worn.knots.size == guest_count(@occasion()) {
     return :earned(medal_for(@seconds_left, seconds_allowed(@occasion()), @attempt.stirs))
   }
@@ -66,6 +112,9 @@ pub fn Evening.press(edit self) { @attempt.press() }
 pub fn Evening.cancel_press(edit self) { @attempt.cancel_press() }
 
 pub fn Evening.release(edit self) -> Move? {
+  claim @requests == old @requests and @worn == old @worn and @seconds_left == old @seconds_left
+  claim if old @outcome() is not none { result is none and @outcome() == old @outcome() }
+
   if @outcome() is not none { @attempt.cancel_press() }
   @attempt.release()
 }
@@ -73,6 +122,23 @@ pub fn Evening.release(edit self) -> Move? {
 // Lets `seconds` pass for the try and `elapsed` for the clock. They differ since the try doesn't
 // count all of a slow frame. `pace` scales the speed of the swing and of the clock.
 pub fn Evening.advance(edit self, seconds: F64, elapsed: F64, pace: F64 = 1.0) -> Move? {
+  claim @requests == old @requests
+  claim if old @outcome() is not none { result is none and @outcome() == old @outcome() }
+  claim if old @attempt.ending() is not none { @seconds_left == old @seconds_left }
+
+  // The guest is pleased by just a tucked knot that meets the request and hasn't been worn.
+  claim if result is some(:tucked(knot))
+      and @requests[@requests.size - 1].is_met_by(knot)
+      and not old @worn.knots.has(knot) {
+    @worn.knots == old @worn.knots + [knot]
+  } else {
+    @worn.knots == old @worn.knots
+  }
+
+  claim if result is some(:tucked(_)) {
+    @seconds_left > 0.0 and @attempt.stirs == old @attempt.stirs
+  }
+
   // Between tries, the last move is still acted out.
   if @attempt.ending() is not none { return @attempt.advance(seconds, pace: pace) }
   if @outcome() is not none { return none }
@@ -98,12 +164,23 @@ pub fn Evening.advance(edit self, seconds: F64, elapsed: F64, pace: F64 = 1.0) -
 
 // The clock never runs backward, or past zero.
 fn run_down(seconds_left: F64, spent: F64) -> F64 {
+  claim if 0.0 <= seconds_left <= 360.0 { 0.0 <= result <= seconds_left }
+
   if spent >= seconds_left { return 0.0 }
   if spent > 0.0 { seconds_left - spent } else { seconds_left }
 }
 
 // Unties the knot, and brings the next guest if this one has been pleased.
 pub fn Evening.start_try(edit self, roll: Size) {
+  claim if old @outcome() is not none { identical(self, old self) }
+  claim @worn == old @worn and @seconds_left == old @seconds_left
+  claim @attempt.stirs == old @attempt.stirs
+  claim if old @outcome() is none {
+    @attempt.tie.wraps.is_empty() and @requests.size == @worn.knots.size + 1
+  }
+
+  claim @requests[..old @requests.size] == old @requests
+
   if @outcome() is not none { return }
   occasion = @occasion()
   if @worn.knots.size == @requests.size {
@@ -113,4 +190,8 @@ pub fn Evening.start_try(edit self, roll: Size) {
   @attempt = Attempt(occasion, is_resting: true, stirs: @attempt.stirs)
 }
 
-pub fn Evening.leave(edit self) { @has_walked_out = true }
+pub fn Evening.leave(edit self) {
+  claim @outcome() == ((old @outcome()) else :walked_out)
+
+  @has_walked_out = true
+}
