@@ -1,6 +1,7 @@
 // The line under the stage, which says what just happened and what to do next.
 import ./attempt { Attempt }
 import ./catalog { name_of }
+import ./evening { Evening }
 import ./knot { Knot, Region }
 import ./tie { Tie }
 
@@ -64,5 +65,20 @@ pub fn advice_for(attempt: Attempt, pattern: Knot? = none) -> Text {
     some(:slipped) => "The tuck slips out! He stirs. {step}"
     some(:too_short) => "There's no cloth for another wrap. {step}"
     else => step
+  }
+}
+
+pub fn advice_during(evening: Evening) -> Text {
+  match evening.outcome() {
+    some(:earned(medal)) => return "That's every guest, and a {medal.name} medal! Press to go on."
+    some(:woken) => return "He's awake! The evening is over."
+    some(:out_of_time | :walked_out) => return "The evening is over."
+    none => {}
+  }
+
+  match evening.verdict() {
+    some([]) => "It pleases! Press for the next guest."
+    some(_) => "It holds, but it doesn't please. Press to try again."
+    none => advice_for(evening.attempt)
   }
 }

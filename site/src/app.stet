@@ -2,7 +2,10 @@ import ./attempt { Attempt }
 import ./book { Book }
 import ./career { rank_of }
 import ./collection { Collection }
+import ./evenings { Evenings }
+import ./farewell { Farewell }
 import ./game
+import ./guest_card { GuestCard }
 import ./house_rules { HouseRules }
 import ./invitation { Invitation }
 import ./options { Options }
@@ -32,6 +35,7 @@ view Page() {
       <a href="#collection" on.click={game.ignore_second_click()}>
         "Collection: {progress.found.knots.size}"
       </a>
+      <a href="#evenings" on.click={game.ignore_second_click()}>"Evenings"</a>
       <a href="#rules" on.click={game.ignore_second_click()}>"Rules"</a>
       <Options/>
     </header>
@@ -42,10 +46,18 @@ view Page() {
     }
     <div class="play">
       <Stage/>
-      <div class="aside"><Workbench/><Invitation/></div>
+      <div class="aside">
+        if game.evening is some(evening) { <GuestCard evening={evening}/> }
+        <Workbench/>
+        if not game.is_out { <Invitation/> }
+      </div>
     </div>
     <Book/>
+    <Evenings/>
     <HouseRules/>
+    if game.is_saying_farewell and game.evening is some(evening) and game.outcome is some(outcome) {
+      <Farewell evening={evening} outcome={outcome} on.close={game.go_home()}/>
+    }
     if game.promotion is some(won) {
       <Promotion key={won} won={won} on.close={game.accept_promotion(won)}/>
     }

@@ -87,6 +87,12 @@ pub fn dream_of(collection: Collection) -> Occasion {
   Occasion.all.get(occasions_won(collection.knots)) else :coronation
 }
 
+pub fn can_attend(collection: Collection, occasion: Occasion) -> Bool {
+  claim result == every i in 0..=Int(occasion) { is_dressed_for(Occasion.all[i], collection.knots) }
+
+  Int(occasion) < occasions_won(collection.knots)
+}
+
 pub fn Occasion.next(self) -> Occasion? { Occasion.all.get(Int(self) + 1) }
 
 // The rank that comes of winning this occasion.

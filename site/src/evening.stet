@@ -1,7 +1,6 @@
 // An evening out: a run of tries against one clock, to please each guest in turn.
 import ./attempt { Attempt, Move, stirs_to_wake }
 import ./career { Occasion }
-import ./collection { Collection }
 import ./knot { Knot }
 import ./medal { Medal, medal_for }
 import ./request { Fault, Request, draw_request }
@@ -24,23 +23,22 @@ pub table seconds_allowed(occasion: Occasion) -> F64 {
 pub type Evening {
   pub readonly attempt: Attempt,
   pub readonly requests: List<Request>,
-  pub readonly worn: Collection,
+  pub readonly worn: List<Knot>,
   pub readonly seconds_left: F64,
   has_walked_out: Bool = false,
 }
   claim 1 <= @requests.size <= guest_count(@attempt.occasion)
   claim every request in @requests { request.suits(@attempt.occasion) }
   // Each guest before this one was pleased, by a different knot that met the whole request.
-  claim @requests.size - 1 <= @worn.knots.size <= @requests.size
-  claim every i in 0..@worn.knots.size { @requests[i].is_met_by(@worn.knots[i]) }
+  claim @requests.size - 1 <= @worn.size <= @requests.size
+  claim every i in 0..@worn.size { @requests[i].is_met_by(@worn[i]) }
+  claim every later in 0..@worn.size {
+    every earlier in 0..later { @worn[earlier] != @worn[later] }
+  }
   // A guest who's waiting can be pleased.
-  claim if @worn.knots.size < @requests.size {
-    @requests[@requests.size - 1].can_be_met(@worn.knots)
-  }
+  claim if @worn.size < @requests.size { @requests[@requests.size - 1].can_be_met(@worn) }
   // A guest who's pleased has the knot that did it on show.
-  claim if @worn.knots.size == @requests.size {
-    @attempt.last_move == :tucked(@worn.knots[@requests.size - 1])
-  }
+  claim if @worn.size == @requests.size { @attempt.last_move == :tucked(@worn[@requests.size - 1]) }
   // No knot is tucked once the clock has run out.
   claim 0.0 <= @seconds_left <= seconds_allowed(@attempt.occasion)
   claim if @attempt.last_move is some(:tucked(_)) { @seconds_left > 0.0 }
@@ -53,13 +51,13 @@ pub type Evening {
 
 pub fn Evening.new(occasion: Occasion, roll: Size) -> Evening {
   claim result.attempt.occasion == occasion and result.attempt.stirs == 0
-  claim result.attempt.tie.wraps.is_empty() and result.worn.knots.is_empty()
+  claim result.attempt.tie.wraps.is_empty() and result.worn.is_empty()
   claim result.seconds_left == seconds_allowed(occasion) and result.outcome() is none
 
   Evening {
     attempt: Attempt(occasion, is_resting: true),
     requests: [draw_request(occasion, [], roll)],
-    worn: Collection(),
+    worn: [],
     seconds_left: seconds_allowed(occasion),
   }
 }
@@ -74,12 +72,12 @@ pub fn Evening.request(self) -> Request { @requests[@guest()] }
 // What the guest finds wrong with the knot that's on show, if there is one.
 pub fn Evening.verdict(self) -> List<Fault>? {
   some(:tucked(knot)) = @attempt.last_move else return none
-  @request().faults_of(knot, @worn.knots[..@guest()])
+  @request().faults_of(knot, @worn[..@guest()])
 }
 
 pub fn Evening.outcome(self) -> Outcome? {
   spec guests = 3 + Int(@attempt.occasion)
-  spec is_all_pleased = @worn.knots.size == guests
+  spec is_all_pleased = @worn.size == guests
   claim match result {
     some(:earned(medal)) => is_all_pleased
       and medal == medal_for(@seconds_left, seconds_allowed(@attempt.occasion), @attempt.stirs)
@@ -95,10 +93,10 @@ pub fn Evening.outcome(self) -> Outcome? {
     @seconds_left > 0.0
       and @attempt.stirs < 3
       and @requests.size == guests
-      and every i in 0..guests { @requests[i].is_met_by(@worn.knots[i]) }
+      and every i in 0..guests { @requests[i].is_met_by(@worn[i]) }
   }
 
-  if @worn.knots.size == guest_count(@occasion()) {
+  if @worn.size == guest_count(@occasion()) {
     return :earned(medal_for(@seconds_left, seconds_allowed(@occasion()), @attempt.stirs))
   }
 
@@ -129,10 +127,10 @@ pub fn Evening.advance(edit self, seconds: F64, elapsed: F64, pace: F64 = 1.0) -
   // The guest is pleased by just a tucked knot that meets the request and hasn't been worn.
   claim if result is some(:tucked(knot))
       and @requests[@requests.size - 1].is_met_by(knot)
-      and not old @worn.knots.has(knot) {
-    @worn.knots == old @worn.knots + [knot]
+      and not old @worn.has(knot) {
+    @worn == old @worn + [knot]
   } else {
-    @worn.knots == old @worn.knots
+    @worn == old @worn
   }
 
   claim if result is some(:tucked(_)) {
@@ -154,7 +152,7 @@ pub fn Evening.advance(edit self, seconds: F64, elapsed: F64, pace: F64 = 1.0) -
   move = @attempt.advance(seconds, pace: pace)
   if move is some(:tucked(knot)) {
     @seconds_left = left_at_ring
-    if @requests[@requests.size - 1].faults_of(knot, @worn.knots).is_empty() { _ = @worn.add(knot) }
+    if @requests[@requests.size - 1].faults_of(knot, @worn).is_empty() { @worn.push(knot) }
   } else {
     @seconds_left = run_down(@seconds_left, pace * elapsed)
   }
@@ -176,16 +174,14 @@ pub fn Evening.start_try(edit self, roll: Size) {
   claim @worn == old @worn and @seconds_left == old @seconds_left
   claim @attempt.stirs == old @attempt.stirs
   claim if old @outcome() is none {
-    @attempt.tie.wraps.is_empty() and @requests.size == @worn.knots.size + 1
+    @attempt.tie.wraps.is_empty() and @requests.size == @worn.size + 1
   }
 
   claim @requests[..old @requests.size] == old @requests
 
   if @outcome() is not none { return }
   occasion = @occasion()
-  if @worn.knots.size == @requests.size {
-    @requests.push(draw_request(occasion, @worn.knots, roll))
-  }
+  if @worn.size == @requests.size { @requests.push(draw_request(occasion, @worn, roll)) }
 
   @attempt = Attempt(occasion, is_resting: true, stirs: @attempt.stirs)
 }

@@ -29,9 +29,7 @@ fn tie(edit evening: Evening, code: Str) {
   expect hold(edit evening) == :tucked(knot_of(code))
 }
 
-fn an_answer(evening: Evening) -> Text {
-  answers_to(evening.request(), evening.worn.knots)[0].code()
-}
+fn an_answer(evening: Evening) -> Text { answers_to(evening.request(), evening.worn)[0].code() }
 
 fn please(edit evening: Evening) { tie(edit evening, an_answer(evening)) }
 
@@ -61,14 +59,14 @@ test "a refusal costs only time, and the guest waits with the same request" {
   tie(edit evening, "CRLC")
   expect evening.verdict() == some([]) and evening.guest() == 0
   evening.start_try(1)
-  expect evening.guest() == 1 and evening.worn.knots == [knot_of("CRLC")]
+  expect evening.guest() == 1 and evening.worn == [knot_of("CRLC")]
 }
 
 test "a knot pleases once in an evening" {
   request = Request { wraps: 3, wishes: [:centers(1)] }
   var evening = Evening(:interview, roll_for(request))
   tie(edit evening, "LRC")
-  evening.start_try(roll_for(request, worn: evening.worn.knots))
+  evening.start_try(roll_for(request, worn: evening.worn))
   tie(edit evening, "LRC")
   expect evening.verdict() == some([:worn])
   evening.start_try(0)

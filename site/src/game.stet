@@ -1,7 +1,9 @@
 // The game's state, and the ways in which the player and the clock change it.
+import tab
 import ./advice { rest_of }
 import ./attempt { Attempt, Move }
-import ./career { Occasion, dream_of, occasions_won }
+import ./career { Occasion, can_attend, dream_of, occasions_won }
+import ./evening { Evening }
 import ./knot { Knot }
 import ./options
 import ./progress
@@ -10,6 +12,9 @@ import ./sound
 // A hidden tab gets no frames, so a longer gap than this is cut short.
 const longest_frame_ms = 100.0
 
+// A tap's click comes just after its release, and mustn't land on a dialog that the release opens.
+const tap_delay = 150ms
+
 // A key goes by its code, since its name can change while it's down, as Space's does with Option.
 pub type Input = key(code: Text) | pointer(id: Int)
 
@@ -17,8 +22,15 @@ pub type Input = key(code: Text) | pointer(id: Int)
 // after the try had ended moves on to the next, and the one that ended it doesn't.
 type Grip { input: Input, began_ms: F64, moves_on: Bool }
 
-pub var attempt = Attempt(dream_of(progress.found))
+var practice = Attempt(dream_of(progress.found))
 var grip: Grip? = none
+
+// An evening has tries of its own. It stays until the news of its end has been closed.
+pub var evening: Evening? = none
+pub var is_saying_farewell = false
+
+// The time up to which an evening's clock has been run. It's none after the tab has been hidden.
+var clock_read_ms: F64? = none
 
 // Whether the last knot to be tucked was new to the collection.
 pub var was_discovery = false
@@ -29,6 +41,9 @@ pub var promotion: Occasion? = none
 // A knot that the player has asked to be led through. It stays until it's tied or put away.
 pub var pattern: Knot? = none
 
+pub live is_out = @evening is not none
+pub live outcome = @evening?.outcome()
+pub live attempt = @evening?.attempt else @practice
 pub live occasion = @attempt.occasion
 pub live tie = @attempt.tie
 pub live ending = @attempt.ending()
@@ -41,19 +56,20 @@ pub fn press(take input: Input, at_ms: F64) {
   if input is :pointer(_) and ignore_second_click.running { return }
   moves_on = @ending is not none and @attempt.move_progress() == 1.0
   @grip = Grip { input, began_ms: at_ms, moves_on }
-  @attempt.press()
+  if edit @evening is some(evening) { evening.press() } else { @practice.press() }
 }
 
 pub fn release(input: Input, at_ms: F64) {
   ended = @grip else return
   if ended.input != input { return }
   @grip = none
-  if ended.moves_on { return start_over() }
+  if ended.moves_on { return go_on(at_ms) }
 
   // Frames that are few or late count less than the whole of a press.
   uncounted = (at_ms - ended.began_ms) / 1000.0 - @attempt.press_seconds()
   if uncounted > 0.0 { let_time_pass(uncounted, at_ms) }
-  if @attempt.release() is some(move) { react_to(move) }
+  made = if edit @evening is some(evening) { evening.release() } else { @practice.release() }
+  if made is some(move) { react_to(move) }
 }
 
 fn let_time_pass(seconds: F64, until_ms: F64) {
@@ -65,7 +81,22 @@ fn let_time_pass(seconds: F64, until_ms: F64) {
     seconds <= (until_ms - held.began_ms) / 1000.0
   }
 
-  if @attempt.advance(seconds, pace: options.pace) is some(move) { react_to(move) }
+  elapsed = read_clock(until_ms)
+  made = if edit @evening is some(evening) {
+    evening.advance(seconds, elapsed, pace: options.pace)
+  } else {
+    @practice.advance(seconds, pace: options.pace)
+  }
+
+  if made is some(move) { react_to(move) }
+}
+
+// The seconds that have passed in a visible tab since the last call, however slow the frames are.
+fn read_clock(now_ms: F64) -> F64 {
+  since = @clock_read_ms else now_ms
+  until = max(since, now_ms)
+  @clock_read_ms = if tab.visible { until } else { none }
+  (until - since) / 1000.0
 }
 
 fn react_to(move: Move) {
@@ -94,14 +125,58 @@ pub fn interrupt(input: Input) {
 
 fn cancel_press() {
   @grip = none
-  @attempt.cancel_press()
+  if edit @evening is some(evening) { evening.cancel_press() } else { @practice.cancel_press() }
 }
 
-pub fn start_over() {
+// The time since the last frame belongs to the try that's being left, and not to the next.
+pub fn go_on(at_ms: F64) {
+  let_time_pass(0.0, at_ms)
+  start_over()
+}
+
+fn start_over() {
   @grip = none
-  @attempt = Attempt(dream_of(progress.found), is_resting: true)
   Window.focus("stage")
+  if edit @evening is some(evening) {
+    evening.start_try(roll())
+  } else {
+    @practice = Attempt(dream_of(progress.found), is_resting: true)
+  }
+
+  if @outcome is not none { announce_outcome() }
   if progress.waiting_promotion is not none { announce_promotion() }
+}
+
+fn roll() -> Size { Random.below(1_000_000_000) }
+
+pub fn attend(occasion: Occasion, at_ms: F64) {
+  if @is_out or not can_attend(progress.found, occasion) { return }
+  @grip = none
+  @clock_read_ms = at_ms
+  @evening = Evening(occasion, roll())
+  Window.focus("stage")
+  Window.scroll_to("top")
+}
+
+pub fn leave() {
+  if edit @evening is some(evening) { evening.leave() }
+  announce_outcome()
+}
+
+action announce_outcome() {
+  skip if running
+
+  await sleep(tap_delay)
+  if @outcome is none { return }
+  cancel_press()
+  @is_saying_farewell = true
+  if @outcome is some(:earned(_)) { sound.play_fanfare() }
+}
+
+pub fn go_home() {
+  @is_saying_farewell = false
+  @evening = none
+  start_over()
 }
 
 pub fn follow(knot: Knot) {
@@ -118,8 +193,7 @@ pub fn drop_pattern() {
 action announce_promotion() {
   skip if running
 
-  // A tap's click comes just after its release, and mustn't land on the dialog.
-  await sleep(150ms)
+  await sleep(tap_delay)
   show_waiting_promotion()
   if @promotion is not none { sound.play_fanfare() }
 }
@@ -156,7 +230,20 @@ task catch_up_with_wins {
   restart on occasions_won(progress.found.knots)
 
   if @has_try_begun { return }
-  @attempt = Attempt(dream_of(progress.found), is_resting: @attempt.is_resting())
+  @practice = Attempt(dream_of(progress.found), is_resting: @practice.is_resting())
+}
+
+// A medal's news waits for a press, so that the last knot is seen first.
+task announce_misfortune {
+  restart on @outcome
+
+  if @outcome is some(:woken | :out_of_time) { announce_outcome() }
+}
+
+task stop_the_clock_while_hidden {
+  restart on tab.visible
+
+  @clock_read_ms = none
 }
 
 task keep_swinging {

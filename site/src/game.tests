@@ -168,7 +168,7 @@ test "however the player starts a try, it rests for just 0.4 s" {
   expect drawn_wraps(tab) == "C"
 }
 
-type Uncovering = collection_link | rules_link | beside_a_close_up
+type Uncovering = collection_link | evenings_link | rules_link | beside_a_close_up
 
 test "whatever a click moves out of the way, its second half doesn't press the stage" {
   set_time_limit(120s)
@@ -179,6 +179,7 @@ test "whatever a click moves out of the way, its second half doesn't press the s
   if uncovering == :beside_a_close_up { tab.click("The Oriental") }
   match uncovering {
     :collection_link => tab.hover("Collection: 1")
+    :evenings_link => tab.hover("Evenings")
     :rules_link => tab.hover("Rules")
     :beside_a_close_up => tab.point_at(css("dialog"), -200.0, 100.0)
   }

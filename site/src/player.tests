@@ -1,8 +1,10 @@
 // Plays the page as a person would, by watching the swing.
 import json
 import test_tabs { BrowserTab, css, open_blank_tab, wait }
-import ./helpers { collection_of, wraps_of }
+import ./career { Occasion }
+import ./helpers { answers_to, collection_of, knot_of, wraps_of }
 import ./knot { Region }
+import ./request { Request, Wish }
 
 pub fn open_game() -> BrowserTab { load(open_blank_tab()) }
 
@@ -69,4 +71,51 @@ pub fn drawn_wraps(tab: BrowserTab, within: Str = ".necktie") -> Text {
   }
 
   code
+}
+
+// These knots win the interview, and no more.
+pub const clerks_knots = "LRLC CLRC LRC"
+
+pub fn announced(tab: BrowserTab) -> Text? { tab.texts(css("dialog h2")).first() }
+
+pub fn attend(tab: BrowserTab, occasion: Occasion = :interview) {
+  tab.click("Attend {occasion.title}")
+  wait(500ms)
+}
+
+pub fn leave(tab: BrowserTab) {
+  tab.click("Leave")
+  wait(200ms)
+  tab.press("escape")
+}
+
+pub fn next_try(tab: BrowserTab) {
+  tab.press("space")
+  wait(500ms)
+}
+
+fn number_in(term: Str) -> Int { term.words().list().filter_map(word => word.to_int())[0] }
+
+fn read_wish(term: Str) -> Wish {
+  if term.starts_with("Exactly") { return :centers(number_in(term)) }
+  if term.starts_with("At least") { return :stars(number_in(term)) }
+  region = Region.from_name(term.cut_last(' ').1 else "") else panic("{term} isn't a wish")
+  if term.starts_with("Begin") { :begins(region) } else { :heavier(region) }
+}
+
+// A knot that would please the guest, going only by what the page shows.
+pub fn an_answer(tab: BrowserTab) -> Text {
+  terms = tab.texts(css(".request li"))
+  request = Request { wraps: number_in(terms[0]), wishes: terms[1..].map(term => read_wish(term)) }
+  worn = tab.texts(css(".worn .code")).map(code => knot_of(code))
+  answers_to(request, worn)[0].code()
+}
+
+// Pleases each guest who's left, and stops with the last knot on show.
+pub fn please_everyone(tab: BrowserTab) {
+  tie_knot(tab, an_answer(tab))
+  while tab.is_visible("It pleases! Press for the next guest.") {
+    next_try(tab)
+    tie_knot(tab, an_answer(tab))
+  }
 }

@@ -2,11 +2,9 @@ import json
 import sim { always }
 import test_tabs { BrowserTab, becomes_true, css, wait }
 import ./helpers { collection_of }
-import ./player { drawn_wraps, open_game, open_game_with, tie_knot, undo_saves }
+import ./player { announced, drawn_wraps, open_game, open_game_with, tie_knot, undo_saves }
 
 with test_tabs
-
-fn announced(tab: BrowserTab) -> Text? { tab.texts(css("dialog h2")).first() }
 
 const first_promotion = "Promoted to Junior Clerk!"
 

@@ -2,7 +2,7 @@
 import browser
 import icons { Icon }
 import page
-import ./advice { advice_for }
+import ./advice { advice_during, advice_for }
 import ./game
 import ./knot_card { KnotCard }
 import ./pictures/cloth { cloth_for }
@@ -30,7 +30,11 @@ pub fn press_key(event: KeyEvent) {
 }
 
 pub view Stage() {
-  live advice = advice_for(game.attempt, pattern: game.pattern)
+  live advice = if game.evening is some(evening) {
+    advice_during(evening)
+  } else {
+    advice_for(game.attempt, pattern: game.pattern)
+  }
 
   <section class="theater" aria-label="The stage">
     <div class="proscenium">
@@ -48,7 +52,7 @@ pub view Stage() {
     </div>
     <div class="prompt">
       <p class="advice" role="status">{@advice}</p>
-      <button class="small" on.click={game.start_over()}>
+      <button class="small" on.click={game.go_on(event.time_stamp)}>
         <Icon name={icons.rotate_ccw}/>"Untie"
       </button>
     </div>
@@ -67,6 +71,8 @@ view Scene() {
     on.pointermove={}
     on.pointerup={game.release(:pointer(event.id), event.time_stamp)}
     on.pointercancel={game.interrupt(:pointer(event.id))}
+    // A lifted finger clicks whatever is under it by then, which may be an announcement's button.
+    on.touchend.prevent={}
     on.contextmenu.prevent={}
   >
     <svg viewBox="-360 -270 720 660" aria-hidden="true">

@@ -259,8 +259,8 @@ test "leaving the window in the middle of a press drops the press, although the 
   expect tab.bounding_box(css("#stage")).height > 0.0  // Only Chromium has a window to leave.
   tab.key_down("space")
 
-  // Four controls come before the stage, and the fifth step leaves the page.
-  (steps, expected) = each((4, "troubled"), (5, "peaceful"))
+  // Five controls come before the stage, and the sixth step leaves the page.
+  (steps, expected) = each((5, "troubled"), (6, "peaceful"))
   for _ in 0..steps { tab.press("shift+tab") }
   wait(1s)
   expect mood(tab) == expected

@@ -1,0 +1,44 @@
+// Where the player chooses an evening out.
+import icons { Icon }
+import ./career { Occasion, can_attend }
+import ./evening { guest_count, seconds_allowed }
+import ./game
+import ./progress
+import ./wording { clock_face }
+
+pub view Evenings() {
+  <section class="evenings" id="evenings" aria-label="Evenings out">
+    <h2>"Evenings out"</h2>
+    <p class="terms">
+      if game.is_out {
+        "Finish or leave this evening before you attend another."
+      } else {
+        "Attend an occasion that you've won, and please every guest before the clock runs out."
+      }
+    </p>
+    <ul>
+      for occasion in Occasion.all { <Ticket occasion={occasion}/> }
+    </ul>
+  </section>
+}
+
+view Ticket(occasion: Occasion) {
+  live is_won = can_attend(progress.found, occasion)
+
+  <li class.unwon={not @is_won} data-occasion={occasion.name}>
+    <h3>{occasion.title}</h3>
+    <small>"{guest_count(occasion)} guests in {clock_face(seconds_allowed(occasion))}"</small>
+    if @is_won {
+      <button
+        class="primary small"
+        aria-label="Attend {occasion.title}"
+        disabled={game.is_out}
+        on.click={game.attend(occasion, event.time_stamp)}
+      >
+        "Attend"
+      </button>
+    } else {
+      <p class="unmet"><Icon name={icons.lock}/>" Not yet won"</p>
+    }
+  </li>
+}

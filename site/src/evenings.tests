@@ -1,0 +1,71 @@
+import test_tabs { css, wait }
+import ./helpers { codes_up_to }
+import ./player { announced, attend, clerks_knots, drawn_wraps, leave, open_game_with, wrap }
+
+with test_tabs
+
+test "just the occasions that have been won can be attended" {
+  (codes, count) = each(("", 0), ("LRLC CLRC", 0), (clerks_knots, 1))
+  tab = open_game_with(codes)
+  expect tab.count(css(".evenings button")) == count
+  expect tab.count(css(".evenings [data-occasion=interview] button")) == count
+  expect tab.count(css(".evenings li"), showing: "Not yet won") == 6 - count
+}
+
+test "a Sovereign wears the interview's tie to the interview, and his own after leaving" {
+  set_time_limit(120s)
+  tab = open_game_with(codes_up_to(9))
+  wrap(tab, "LR")
+  tab.click("Attend The Job Interview")
+  expect tab.texts(css(".lengths")) == ["Knot 0 cm + tail 60 cm = 60 cm of polyester"]
+  expect tab.count(css(".slots li")) == 4 and tab.texts(css(".clock")) == ["1:30"]
+  expect tab.is_visible("Guest 1 of 3") and tab.is_disabled("Attend The Coronation")
+
+  tab.click("Leave")
+  wait(1300ms)
+  expect announced(tab) == "You left early" and tab.has_text(css("dialog"), "there's no medal")
+  tab.click("Go home")
+  expect tab.has_text(css(".lengths"), "= 160 cm") and tab.count(css(".clock")) == 0
+  attend(tab, :opera)
+  expect tab.has_text(css(".lengths"), "= 120 cm") and tab.texts(css(".clock")) == ["4:00"]
+  expect tab.is_visible("Guest 1 of 6") and tab.count(css(".request li")) == 3
+}
+
+test "an evening's first try opens with a rest" {
+  tab = open_game_with(clerks_knots)
+  tab.click("Attend The Job Interview")
+  wait(300ms)
+  tab.press("space")
+  expect drawn_wraps(tab) == ""
+  wait(150ms)
+  tab.press("space")
+  expect drawn_wraps(tab) == "C"
+}
+
+test "a reload drops an unfinished evening" {
+  tab = open_game_with(clerks_knots)
+  attend(tab)
+  expect tab.count(css(".clock")) == 1
+  tab.reload()
+  wait(500ms)
+  expect tab.count(css(".clock, dialog")) == 0 and tab.has_text(css(".lengths"), "= 80 cm")
+}
+
+test "a double click on Attend doesn't leave, although Leave comes up under the pointer" {
+  set_time_limit(120s)
+  tab = open_game_with(codes_up_to(9))
+  tab.resize(1280, 300)
+  attend(tab, :coronation)
+  target = tab.bounding_box("Leave")
+  leave(tab)
+
+  button = "Attend The Coronation"
+  tab.scroll_by(css("h1"), 0.0, tab.bounding_box(button).y - target.y)
+  wait(500ms)
+  box = tab.bounding_box(button)
+  expect (box.y - target.y).abs() < 2.0 and target.x < box.x + box.width - 10.0
+  tab.point_at(button, box.width - 5.0, 12.0)
+  tab.double_click(button)
+  wait(500ms)
+  expect tab.count(css(".clock")) == 1 and announced(tab) is none
+}

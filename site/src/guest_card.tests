@@ -1,0 +1,161 @@
+import test_tabs { BrowserTab, css, wait }
+import ./player {
+  an_answer, announced, attend, clerks_knots, drawn_wraps, leave, next_try, open_game_with,
+  please_everyone, tie_knot, tuck, wrap,
+}
+
+with test_tabs
+
+fn at_the_interview() -> BrowserTab {
+  tab = open_game_with(clerks_knots)
+  attend(tab)
+  tab
+}
+
+fn clock(tab: BrowserTab) -> Text { tab.texts(css(".clock"))[0] }
+
+test "a guest says all that's wrong with a knot, which is collected all the same" {
+  set_time_limit(120s)
+  tab = at_the_interview()
+  request: List<Text> = ["4 wraps", "More cloth on the left"]
+  for _ in 0..100 {
+    if tab.texts(css(".request li")) == request { break }
+    leave(tab)
+    attend(tab)
+  }
+
+  for (code, speech) in [
+    ("RLRC", "Its heavier side isn't the left."),
+    ("LRC", "It has 3 wraps, not 4. Its heavier side isn't the left."),
+  ] {
+    tie_knot(tab, code)
+    expect tab.texts(css(".speech")) == [speech] and tab.is_visible("Collection: 4")
+    next_try(tab)
+    expect tab.texts(css(".request li")) == request and tab.is_visible("Guest 1 of 3")
+    expect tab.is_visible("Stirs: 0 of 3") and tab.is_visible("No knot has pleased yet.")
+  }
+
+  tie_knot(tab, "CRLC")
+  expect tab.texts(css(".speech")) == ["Just what I asked for!"] and tab.is_visible("Guest 1 of 3")
+  expect tab.texts(css(".worn .code")) == ["CRLC"] and drawn_wraps(tab, within: ".worn") == "CRLC"
+
+  // Untie goes on as a press does.
+  tab.click("Untie")
+  wait(500ms)
+  tie_knot(tab, "CRLC")
+  expect tab.is_visible("Guest 2 of 3") and tab.has_text(css(".speech"), "already been worn")
+}
+
+test "stirs last all evening, and the third ends it" {
+  set_time_limit(120s)
+  tab = open_game_with("LRLC CLRC LRC")
+  attend(tab)
+  wrap(tab, "LL")
+  tab.click("Untie")
+  wait(500ms)
+  answer = an_answer(tab)
+  tie_knot(tab, answer)
+  next_try(tab)
+  expect tab.is_visible("Guest 2 of 3") and tab.is_visible("Stirs: 1 of 3")
+  for _ in 0..2 { tuck(tab) }
+  expect announced(tab) == "He woke up!"
+  expect tab.texts(css(".perk")) == ["You pleased 1 of the 3 guests, so there's no medal."]
+  tab.press("escape")
+  expect tab.is_visible("Stirs: 0 of 3") and tab.count(css(".clock")) == 0
+  tab.click(css("[role=tab]", showing: "{answer.size} wraps"))
+  expect tab.texts(css(".found .code")).has(answer)
+}
+
+test "ten seconds of a try take ten off the clock at any frame rate, or five with a slow swing" {
+  set_time_limit(120s)
+  (is_slow, frame_rate, expected) =
+    each((false, 12, "1:20"), (false, 4, "1:20"), (true, 12, "1:25"))
+  tab = open_game_with(clerks_knots)
+  tab.set_frame_rate(frame_rate)
+  if is_slow { tab.click("Slow swing") }
+  attend(tab)
+  wait(5s)
+  tab.click("Untie")
+  wait(5s)
+  expect clock(tab) == expected
+}
+
+type Pause = knot_on_show | out_of_cloth | hidden_tab
+
+test "the clock stops between tries and in a hidden tab, and then goes on" {
+  set_time_limit(120s)
+  pause = each(Pause.all)
+  tab = at_the_interview()
+  match pause {
+    :knot_on_show => tie_knot(tab, "LRC")
+    :out_of_cloth => wrap(tab, "LRLR")
+    :hidden_tab => tab.hide()
+  }
+
+  before = clock(tab)
+  wait(10s)
+  if pause == :hidden_tab { tab.show() } else { tab.press("space") }
+  expect clock(tab) == before
+  wait(1200ms)
+  expect clock(tab) != before
+  if pause == :hidden_tab { expect clock(tab) == "1:29" }
+}
+
+type Holder = space | enter | mouse | finger
+
+test "a ring that the clock beats tucks nothing, and letting go leaves the news showing" {
+  set_time_limit(180s)
+  holder = each(Holder.all)
+  tab = at_the_interview()
+  wrap(tab, "RLC")
+  tab.set_frame_rate(1)
+  wait(80s)
+  while clock(tab) > "0:03" { wait(1s) }
+  tab.set_frame_rate(12)
+  while clock(tab) != "0:01" { wait(100ms) }
+  wait(700ms)
+  match holder {
+    :space | :enter => tab.key_down(holder.name)
+    :mouse => {
+      tab.hover(css("#stage"))
+      tab.pointer_down()
+    }
+    :finger => tab.finger_down(css("#stage"), 600.0, 520.0)  // The news's button comes up here.
+  }
+
+  for _ in 0..5 {
+    wait(500ms)
+    if holder is :space | :enter { tab.key_repeat(holder.name) }
+  }
+
+  match holder {
+    :space | :enter => tab.key_up(holder.name)
+    :mouse => tab.pointer_up()
+    :finger => tab.finger_up()
+  }
+
+  wait(500ms)
+  expect announced(tab) == "Time ran out!" and clock(tab) == "0:00"
+  expect tab.is_visible("Collection: 3") and tab.count(css(".knot-card")) == 0
+  tab.press("space")
+  expect announced(tab) is none and tab.has_text(css(".lengths"), "Knot 0 cm + tail 80 cm")
+}
+
+test "a medal is announced on going on, and a hasty press leaves it showing" {
+  set_time_limit(120s)
+  way = each("space", "Untie", "Leave")
+  tab = at_the_interview()
+  please_everyone(tab)
+  expect announced(tab) is none and tab.has_text(css(".advice"), "a gold medal!")
+  if way == "space" { tab.press(way) } else { tab.click(way) }
+  for _ in 0..4 {
+    wait(250ms)
+    tab.press("space")
+    expect announced(tab) == "Gold medal!"
+  }
+
+  expect tab.has_text(css(".perk"), "all 3 guests") and tab.has_text(css(".perk"), "and 0 stirs.")
+  wait(300ms)
+  tab.press("space")
+  expect tab.count(css(".clock")) == 0 and drawn_wraps(tab) == ""
+}
