@@ -36,7 +36,7 @@
   text-align: center;
   transition: translate 0.15s;
 }
-.tile:hover { translate: 0 -3px; }
+.tile:enabled:hover { translate: 0 -3px; }
 .tile b { font: 700 1rem / 1.15 var(--font-heading); padding: 6px 4px 0; }
 .found { background: var(--panel); }
 .missing { border: 1px dashed var(--line); color: var(--faint); }

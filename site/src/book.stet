@@ -86,13 +86,16 @@ view FoundTile(knot: Knot) {
 view MissingTile(knot: Knot) {
   <button
     class="plain tile missing"
-    aria-label="Guide me through {knot.code()}"
+    aria-label={
+      if game.is_out { "{knot.code()}, not yet tied" } else { "Guide me through {knot.code()}" }
+    }
+    disabled={game.is_out}
     on.click={game.follow(knot)}
   >
     <Sketch knot={knot}/>
     <b>"Not yet tied"</b>
     <small class="code">{knot.code()}</small>
-    <small class="offer">"Guide me"</small>
+    if not game.is_out { <small class="offer">"Guide me"</small> }
   </button>
 }
 

@@ -1,6 +1,10 @@
-import test_tabs { css, wait }
-import ./helpers { codes_up_to }
-import ./player { announced, attend, clerks_knots, drawn_wraps, leave, open_game_with, wrap }
+import json
+import sim { always }
+import test_tabs { TabStorageArea, css, wait }
+import ./helpers { codes_up_to, collection_of }
+import ./player {
+  announced, attend, clerks_knots, drawn_wraps, leave, next_try, open_game_with, tie_knot, wrap,
+}
 
 with test_tabs
 
@@ -68,4 +72,61 @@ test "a double click on Attend doesn't leave, although Leave comes up under the 
   tab.double_click(button)
   wait(500ms)
   expect tab.count(css(".clock")) == 1 and announced(tab) is none
+}
+
+test "there's no guide during an evening, and one that was begun comes back after it" {
+  tab = open_game_with(clerks_knots)
+  tab.click("Guide me through RLC")
+  attend(tab)
+  expect not tab.has_text(css("main"), "Guide me") and not tab.has_text(css("main"), "guiding")
+  expect tab.count(css(".missing:enabled")) == 0 and tab.count(css(".missing")) == 1
+  expect tab.count(css(".target")) == 0 and tab.texts(css(".slots b")).join("") == ""
+  leave(tab)
+  expect tab.is_visible("Stop guiding") and tab.texts(css(".slots b")).join("") == "RLC"
+  expect tab.has_text(css(".missing:enabled"), "Guide me")
+}
+
+test "a promotion that's won during an evening changes the rank at once, and the rest after it" {
+  set_time_limit(120s)
+  tab = open_game_with("LRLC CLRC LRC LCLRC LRLRC")
+  attend(tab)
+  tie_knot(tab, "RLC")
+  expect tab.texts(css(".rank b")) == ["Manager"]
+  always(() => announced(tab) is none, () => next_try(tab))
+  expect tab.has_text(css(".lengths"), "= 60 cm")
+
+  tab.click("Leave")
+  wait(1300ms)
+  expect tab.texts(css("dialog h2")) == ["You left early"]
+  tab.press("space")
+  wait(300ms)
+  tab.press("space")
+  expect tab.texts(css("dialog h2")) == ["Promoted to Manager!"]
+  wait(1s)
+  tab.click("Accept graciously")
+  expect announced(tab) is none and tab.has_text(css(".lengths"), "= 100 cm")
+}
+
+test "a promotion that comes from elsewhere waits for the evening too" {
+  (area, key) =
+    each((TabStorageArea.local, "collection"), (TabStorageArea.unsent, "spare-collection"))
+  tab = open_game_with(clerks_knots)
+  tab.store(:unsent, "accepted-promotions", "1")
+  attend(tab)
+  tab.store(area, key, json.encode(collection_of("{clerks_knots} LCLRC LRLRC RLC")))
+  always(() => announced(tab) is none, () => wait(500ms))
+  expect tab.texts(css(".rank b")) == ["Manager"] and tab.has_text(css(".lengths"), "= 60 cm")
+  leave(tab)
+  wait(300ms)
+  expect announced(tab) == "Promoted to Manager!"
+}
+
+test "an evening can begin before its own promotion has been announced" {
+  tab = open_game_with("LRLC CLRC")
+  tie_knot(tab, "LRC")
+  tab.press("space")
+  always(() => announced(tab) is none, () => attend(tab))
+  leave(tab)
+  wait(300ms)
+  expect announced(tab) == "Promoted to Junior Clerk!"
 }

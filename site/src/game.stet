@@ -39,7 +39,7 @@ pub var was_discovery = false
 pub var promotion: Occasion? = none
 
 // A knot that the player has asked to be led through. It stays until it's tied or put away.
-pub var pattern: Knot? = none
+var chosen_pattern: Knot? = none
 
 pub live is_out = @evening is not none
 pub live outcome = @evening?.outcome()
@@ -47,6 +47,7 @@ pub live attempt = @evening?.attempt else @practice
 pub live occasion = @attempt.occasion
 pub live tie = @attempt.tie
 pub live ending = @attempt.ending()
+pub live pattern = if @is_out { none } else { @chosen_pattern }
 pub live planned = rest_of(@pattern, @tie) else []
 live has_try_begun = @attempt.last_move is not none or @grip is not none
 
@@ -106,7 +107,7 @@ fn react_to(move: Move) {
   @grip = none
   if move is :tucked(knot) {
     @was_discovery = progress.record(knot)
-    if @pattern == knot { drop_pattern() }
+    if @chosen_pattern == knot { drop_pattern() }
   }
 
   sound.play_move(move, @tie.wraps)
@@ -180,13 +181,13 @@ pub fn go_home() {
 }
 
 pub fn follow(knot: Knot) {
-  @pattern = knot
+  @chosen_pattern = knot
   start_over()
   Window.scroll_to("top")
 }
 
 pub fn drop_pattern() {
-  @pattern = none
+  @chosen_pattern = none
   Window.focus("stage")
 }
 
@@ -199,6 +200,7 @@ action announce_promotion() {
 }
 
 fn show_waiting_promotion() {
+  if @is_out { return }
   progress.catch_up_with_acceptances()
   @promotion = progress.waiting_promotion
   if @promotion is not none { cancel_press() }
