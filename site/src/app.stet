@@ -1,5 +1,6 @@
 import ./attempt { Attempt }
 import ./book { Book }
+import ./cabinet
 import ./career { rank_of }
 import ./collection { Collection }
 import ./evenings { Evenings }
@@ -8,6 +9,7 @@ import ./game
 import ./guest_card { GuestCard }
 import ./house_rules { HouseRules }
 import ./invitation { Invitation }
+import ./medal { Medals }
 import ./options { Options }
 import ./pictures/cloth { Weaves }
 import ./progress
@@ -22,6 +24,9 @@ claim never uses Collection.add except [progress.record, progress.put_back_lost_
 
 // A promotion is only accepted through its announcement.
 claim never uses progress.accept except [game.accept_promotion]
+
+// A medal is only added for an evening that has earned it, or from the two saves.
+claim never uses Medals.add except [cabinet.record, Medals.joined_with]
 
 // Nothing goes around the check of the Sound button.
 claim never uses sound.pluck except [sound.play]
@@ -42,6 +47,11 @@ view Page() {
     if progress.is_unreadable {
       <p class="bad-save" role="alert">
         "Your saved collection couldn't be read. Your next discovery begins a new save, and a copy of the old one is kept."
+      </p>
+    }
+    if cabinet.is_unreadable {
+      <p class="bad-save" role="alert">
+        "Your saved medals couldn't be read. Your next medal begins a new save, and a copy of the old one is kept."
       </p>
     }
     <div class="play">

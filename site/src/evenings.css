@@ -17,6 +17,8 @@ li {
   text-align: center;
 }
 li > :last-child { margin-top: auto; }
+li > svg { height: 66px; }
+.best { color: var(--faint); font-size: 0.8rem; }
 h3 { font-size: 1.1rem; line-height: 1.15; }
 .unwon { background: none; border: 1px dashed var(--line); }
 .unmet { font-size: 0.85rem; padding: 4px 0; }

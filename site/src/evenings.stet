@@ -1,8 +1,10 @@
 // Where the player chooses an evening out.
 import icons { Icon }
+import ./cabinet
 import ./career { Occasion, can_attend }
 import ./evening { guest_count, seconds_allowed }
 import ./game
+import ./pictures/medallion { Medallion }
 import ./progress
 import ./wording { clock_face }
 
@@ -24,8 +26,13 @@ pub view Evenings() {
 
 view Ticket(occasion: Occasion) {
   live is_won = can_attend(progress.found, occasion)
+  live best = cabinet.medals.best_at(occasion)
 
   <li class.unwon={not @is_won} data-occasion={occasion.name}>
+    <svg viewBox="-60 -90 120 180" aria-hidden="true"><Medallion medal={@best}/></svg>
+    <p class="best">
+      if @best is some(medal) { "{medal.label} medal" } else { "No medal" }
+    </p>
     <h3>{occasion.title}</h3>
     <small>"{guest_count(occasion)} guests in {clock_face(seconds_allowed(occasion))}"</small>
     if @is_won {

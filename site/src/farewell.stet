@@ -2,6 +2,7 @@
 import ./announcement { Announcement }
 import ./evening { Evening, Outcome, guest_count }
 import ./pictures/dream { Dream }
+import ./pictures/medallion { Medallion }
 import ./wording { finishing_time }
 
 fn title_of(outcome: Outcome) -> Text {
@@ -34,7 +35,13 @@ pub view Farewell(evening: Evening, outcome: Outcome, on.close) {
     answer="Go home"
     on.close={on.close()}
   >
-    view picture() { <Dream occasion={occasion}/> }
+    view picture() {
+      if outcome is :earned(medal) {
+        <Medallion medal={medal}/>
+      } else {
+        <Dream occasion={occasion}/>
+      }
+    }
     if outcome is :earned(_) {
       "You pleased all {guests} guests, with {finishing_time(evening.seconds_left)} left and {evening.attempt.stirs.with_noun("stir", "stirs")}."
     } else {

@@ -2,6 +2,7 @@
 import tab
 import ./advice { rest_of }
 import ./attempt { Attempt, Move }
+import ./cabinet
 import ./career { Occasion, can_attend, dream_of, occasions_won }
 import ./evening { Evening }
 import ./knot { Knot }
@@ -107,6 +108,8 @@ fn react_to(move: Move) {
   @grip = none
   if move is :tucked(knot) {
     @was_discovery = progress.record(knot)
+    if @evening is some(evening) { cabinet.record(evening) }
+    cabinet.save_again()
     if @chosen_pattern == knot { drop_pattern() }
   }
 

@@ -1,6 +1,7 @@
-// What an evening can earn.
+// What an evening can earn, and the best that each occasion has.
+import json { Json }
+import ./career { Occasion }
 
-// The lowest comes first.
 pub table Medal | label: Str {
   bronze        | "Bronze"
   silver        | "Silver"
@@ -15,4 +16,50 @@ pub fn medal_for(seconds_left: F64, seconds_allowed: F64, stirs: Int) -> Medal {
 
   if seconds_left >= seconds_allowed / 2.0 and stirs == 0 { return :gold }
   if seconds_left >= seconds_allowed / 4.0 { :silver } else { :bronze }
+}
+
+pub type Medals { best: Map<Occasion, Medal> }
+  // No medal is ever lost or lowered.
+  claim every method {
+    every occasion: Occasion { @worth_at(occasion) >= old @worth_at(occasion) }
+  }
+
+pub Medals is Json
+
+pub fn Medals.new() -> Medals {
+  claim every occasion: Occasion { result.best_at(occasion) is none }
+
+  Medals { best: Map() }
+}
+
+pub fn Medals.best_at(self, occasion: Occasion) -> Medal? { @best.get(occasion) }
+
+table worth(medal: Medal?) -> Int {
+  none          => 0
+  some(:bronze) => 1
+  some(:silver) => 2
+  some(:gold)   => 3
+}
+
+spec fn Medals.worth_at(self, occasion: Occasion) -> Int { worth(@best_at(occasion)) }
+
+pub fn Medals.add(edit self, occasion: Occasion, medal: Medal) {
+  claim @worth_at(occasion) == max(old @worth_at(occasion), worth(medal))
+  claim every other: Occasion { other == occasion or @best_at(other) == old @best_at(other) }
+
+  if worth(medal) > worth(@best_at(occasion)) { @best[occasion] = medal }
+}
+
+// The better of the two at each occasion.
+pub fn Medals.joined_with(self, other: Medals) -> Medals {
+  claim every occasion: Occasion {
+    result.worth_at(occasion) == max(@worth_at(occasion), other.worth_at(occasion))
+  }
+
+  var joined = copy self
+  for occasion in Occasion.all {
+    if other.best_at(occasion) is some(medal) { joined.add(occasion, medal) }
+  }
+
+  joined
 }
