@@ -15,6 +15,7 @@ header button { color: var(--paper); }
 .hurried { color: #a3302c; }
 
 .visit { display: grid; gap: 6px; }
+h2 { font-size: clamp(1.1rem, 1.8vw, 1.5rem); line-height: 1; }
 .speech { font: italic clamp(1rem, 1.5vw, 1.2rem) / 1.2 var(--font-heading); }
 .pleased { color: #1b5e47; }
 .refused { color: #a3302c; }

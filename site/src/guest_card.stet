@@ -1,5 +1,6 @@
 // The evening so far: the clock, the guest's request and the knots that have pleased.
 import icons { Icon }
+import ./cast { guests_at }
 import ./evening { Evening, guest_count }
 import ./game
 import ./knot { Knot }
@@ -13,6 +14,7 @@ pub view GuestCard(evening: Evening) {
   // The evening changes with every frame, and these seldom do.
   live occasion = evening.occasion()
   live guest = evening.guest()
+  live speaker = guests_at(@occasion)[@guest]
   live request = evening.request()
   live verdict = evening.verdict()
   live worn = evening.worn
@@ -32,11 +34,14 @@ pub view GuestCard(evening: Evening) {
       </button>
     </header>
     <div class="visit" aria-live="polite">
+      <h2>{@speaker.name}</h2>
       if @verdict is some(faults) and game.ending is some(:tied(knot)) {
         <p class="speech" class.pleased={faults.is_empty()} class.refused={not faults.is_empty()}>
           if faults.is_empty() { "Just what I asked for!" }
           {faults.map(fault => complaint(fault, @request, knot)).join(" ")}
         </p>
+      } else {
+        <p class="speech">"“{@speaker.line}”"</p>
       }
       <ul class="request" aria-label="The request">
         for term in terms_of(@request) { <li>{term}</li> }

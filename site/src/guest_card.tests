@@ -159,3 +159,23 @@ test "a medal is announced on going on, and a hasty press leaves it showing" {
   tab.press("space")
   expect tab.count(css(".clock")) == 0 and drawn_wraps(tab) == ""
 }
+
+test "guests come one at a time, each with a picture and a line, and show what they think" {
+  set_time_limit(120s)
+  tab = at_the_interview()
+  expect tab.texts(css(".visit h2, .speech"))
+    == ["The Receptionist", "“He can wait here. You go straight in.”"]
+  expect tab.attribute(css(".visitor"), "data-guest") == "The Receptionist"
+  expect tab.attribute(css(".visitor"), "data-opinion") == "waiting"
+
+  answer = an_answer(tab)
+  for (opinion, name) in [("pleased", "The Receptionist"), ("put_out", "The Head of Personnel")] {
+    tie_knot(tab, answer)
+    expect tab.attribute(css(".visitor"), "data-opinion") == opinion
+    expect tab.attribute(css(".visitor"), "data-guest") == name and tab.is_visible(name)
+    next_try(tab)
+  }
+
+  leave(tab)
+  expect tab.count(css(".visitor")) == 0
+}

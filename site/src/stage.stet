@@ -3,6 +3,7 @@ import browser
 import icons { Icon }
 import page
 import ./advice { advice_during, advice_for }
+import ./evening { Evening }
 import ./game
 import ./knot_card { KnotCard }
 import ./pictures/cloth { cloth_for }
@@ -10,6 +11,7 @@ import ./pictures/dream { Dream }
 import ./pictures/necktie { Fan, Necktie }
 import ./pictures/room { Room }
 import ./pictures/sleeper { Sleeper, mood_of }
+import ./pictures/visitor { Opinion, Visitor }
 
 // Whether less than a third of the stage is below the top of the window.
 fn is_scrolled_away() -> Bool {
@@ -77,14 +79,32 @@ view Scene() {
   >
     <svg viewBox="-360 -270 720 660" aria-hidden="true">
       <Room/>
+      if game.evening is some(evening) { <Company evening={evening}/> }
       <Sleeper mood={mood_of(game.attempt)}/>
-      <Thought/>
+      if not game.is_out { <Thought/> }
       if game.ending is none {
         <Fan aim={game.attempt.aim()} barred={game.tie.wraps.last()} wanted={game.planned.first()}/>
       }
       <Necktie attempt={game.attempt}/>
     </svg>
   </button>
+}
+
+view Company(evening: Evening) {
+  live opinion: Opinion = match evening.verdict() {
+    none => :waiting
+    some([]) => :pleased
+    some(_) => :put_out
+  }
+
+  <g transform="translate(245 -128) rotate(-4)">
+    <Visitor
+      key={evening.guest()}
+      occasion={evening.occasion()}
+      place={evening.guest()}
+      opinion={@opinion}
+    />
+  </g>
 }
 
 // The bubbles rise from the collar, since it's the tie that's dreaming.
