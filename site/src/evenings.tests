@@ -130,3 +130,17 @@ test "an evening can begin before its own promotion has been announced" {
   wait(300ms)
   expect announced(tab) == "Promoted to Junior Clerk!"
 }
+
+test "the owner sleeps on, in each occasion's own scene" {
+  set_time_limit(120s)
+  tab = open_game_with(codes_up_to(9))
+  scenes = ["office", "boardroom", "garden", "opera_box", "dining_hall", "abbey"]
+  for i, occasion in Occasion.all {
+    attend(tab, occasion)
+    expect tab.attribute(css(".venue"), "data-venue") == scenes[i]
+    expect tab.attribute(css(".sleeper"), "data-mood") == "peaceful"
+    expect tab.count(css("#wallpaper, .dream")) == 0
+    leave(tab)
+    expect tab.count(css("#wallpaper, .dream")) == 2 and tab.count(css(".venue")) == 0
+  }
+}

@@ -11,6 +11,7 @@ import ./pictures/dream { Dream }
 import ./pictures/necktie { Fan, Necktie }
 import ./pictures/room { Room }
 import ./pictures/sleeper { Sleeper, mood_of }
+import ./pictures/venue { Venue }
 import ./pictures/visitor { Opinion, Visitor }
 
 // Whether less than a third of the stage is below the top of the window.
@@ -78,7 +79,7 @@ view Scene() {
     on.contextmenu.prevent={}
   >
     <svg viewBox="-360 -270 720 660" aria-hidden="true">
-      <Room/>
+      if game.is_out { <Venue occasion={game.occasion}/> } else { <Room/> }
       if game.evening is some(evening) { <Company evening={evening}/> }
       <Sleeper mood={mood_of(game.attempt)}/>
       if not game.is_out { <Thought/> }
@@ -97,7 +98,7 @@ view Company(evening: Evening) {
     some(_) => :put_out
   }
 
-  <g transform="translate(245 -128) rotate(-4)">
+  <g transform="translate(245 -128)">
     <Visitor
       key={evening.guest()}
       occasion={evening.occasion()}

@@ -13,19 +13,21 @@ pub view Dream(occasion: Occasion) {
     }
     <ellipse rx="90" ry="66" fill="#fbf3df"/>
     <g stroke="#24122b" stroke-width="2" stroke-linecap="round" stroke-linejoin="round">
-      <g transform="translate(24 0) scale(0.94)">
-        match occasion {
-          :interview => <Briefcase/>
-          :board_meeting => <Chart/>
-          :wedding => <Cake/>
-          :opera => <Curtains/>
-          :banquet => <Dinner/>
-          :coronation => <Crown/>
-        }
-      </g>
+      <g transform="translate(24 0) scale(0.94)"><Emblem occasion={occasion}/></g>
       <Dreamer occasion={occasion}/>
     </g>
   </g>
+}
+
+pub view Emblem(occasion: Occasion) {
+  match occasion {
+    :interview => <Briefcase/>
+    :board_meeting => <Chart/>
+    :wedding => <Cake/>
+    :opera => <Curtains/>
+    :banquet => <Dinner/>
+    :coronation => <Crown/>
+  }
 }
 
 view Dreamer(occasion: Occasion) {
