@@ -2,6 +2,7 @@ import ./attempt { Attempt }
 import ./book { Book }
 import ./cabinet
 import ./career { rank_of }
+import ./closing_story { ClosingStory }
 import ./collection { Collection }
 import ./evenings { Evenings }
 import ./farewell { Farewell }
@@ -65,9 +66,12 @@ view Page() {
     <Book/>
     <Evenings/>
     <HouseRules/>
-    if game.is_saying_farewell and game.evening is some(evening) and game.outcome is some(outcome) {
+    if game.finale == :farewell
+        and game.evening is some(evening)
+        and game.outcome is some(outcome) {
       <Farewell evening={evening} outcome={outcome} on.close={game.go_home()}/>
     }
+    if game.finale == :closing_story { <ClosingStory on.close={game.go_home()}/> }
     if game.promotion is some(won) {
       <Promotion key={won} won={won} on.close={game.accept_promotion(won)}/>
     }

@@ -14,6 +14,7 @@ live spare = storage.slot(spare_key, Medals(), area: :unsent, shows_notice: fals
 live other_tabs = storage.watch(save_key, on.outside_change: put_back_lost_medals())
 
 pub live medals = @saved.value.joined_with(@spare.value)
+pub live is_all_gold = @medals.is_all_gold()
 pub live is_unreadable = @saved.is_unreadable
 
 // Keeps the evening's medal, if it has earned one.

@@ -1,5 +1,6 @@
 .evenings { display: grid; gap: 6px; padding-top: 28px; }
-.terms, small, .unwon { color: var(--faint); }
+.story { padding-top: 4px; }
+.terms, .story, small, .unwon { color: var(--faint); }
 
 ul { display: grid; gap: 10px; grid-template-columns: repeat(2, minmax(0, 1fr)); list-style: none; margin: 6px 0 0; padding: 0; }
 @media (min-width: 560px) { ul { grid-template-columns: repeat(3, minmax(0, 1fr)); } }

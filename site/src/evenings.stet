@@ -2,6 +2,7 @@
 import icons { Icon }
 import ./cabinet
 import ./career { Occasion, can_attend }
+import ./closing_story { ClosingStory }
 import ./evening { guest_count, seconds_allowed }
 import ./game
 import ./pictures/medallion { Medallion }
@@ -9,6 +10,13 @@ import ./progress
 import ./wording { clock_face }
 
 pub view Evenings() {
+  var is_rereading = false
+
+  fn close_story() {
+    @is_rereading = false
+    game.ignore_second_click()
+  }
+
   <section class="evenings" id="evenings" aria-label="Evenings out">
     <h2>"Evenings out"</h2>
     <p class="terms">
@@ -21,6 +29,16 @@ pub view Evenings() {
     <ul>
       for occasion in Occasion.all { <Ticket occasion={occasion}/> }
     </ul>
+    <p class="story">
+      if cabinet.is_all_gold {
+        <button class="primary" disabled={game.is_out} on.click={@is_rereading = true}>
+          <Icon name={icons.book_open}/>"Read the closing story"
+        </button>
+      } else {
+        "Six gold medals earn a closing story."
+      }
+    </p>
+    if @is_rereading { <ClosingStory on.close={close_story()}/> }
   </section>
 }
 

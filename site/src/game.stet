@@ -23,12 +23,18 @@ pub type Input = key(code: Text) | pointer(id: Int)
 // after the try had ended moves on to the next, and the one that ended it doesn't.
 type Grip { input: Input, began_ms: F64, moves_on: Bool }
 
+// What's announced as an evening ends. The story follows if the evening brought the sixth gold.
+pub type Finale = farewell | closing_story
+
 var practice = Attempt(dream_of(progress.found))
 var grip: Grip? = none
 
 // An evening has tries of its own. It stays until the news of its end has been closed.
 pub var evening: Evening? = none
-pub var is_saying_farewell = false
+pub var finale: Finale? = none
+
+// Whether the closing story had been earned before this evening began.
+var knew_the_story = false
 
 // The time up to which an evening's clock has been run. It's none after the tab has been hidden.
 var clock_read_ms: F64? = none
@@ -157,6 +163,7 @@ pub fn attend(occasion: Occasion, at_ms: F64) {
   if @is_out or not can_attend(progress.found, occasion) { return }
   @grip = none
   @clock_read_ms = at_ms
+  @knew_the_story = cabinet.is_all_gold
   @evening = Evening(occasion, roll())
   Window.focus("stage")
   Window.scroll_to("top")
@@ -171,14 +178,19 @@ action announce_outcome() {
   skip if running
 
   await sleep(tap_delay)
-  if @outcome is none { return }
+  if @outcome is none or @finale is not none { return }
   cancel_press()
-  @is_saying_farewell = true
+  @finale = :farewell
   if @outcome is some(:earned(_)) { sound.play_fanfare() }
 }
 
 pub fn go_home() {
-  @is_saying_farewell = false
+  if @finale == :farewell and cabinet.is_all_gold and not @knew_the_story {
+    @finale = :closing_story
+    return
+  }
+
+  @finale = none
   @evening = none
   start_over()
 }

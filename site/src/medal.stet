@@ -34,6 +34,12 @@ pub fn Medals.new() -> Medals {
 
 pub fn Medals.best_at(self, occasion: Occasion) -> Medal? { @best.get(occasion) }
 
+pub fn Medals.is_all_gold(self) -> Bool {
+  claim result == every occasion: Occasion { @best_at(occasion) == :gold }
+
+  Occasion.all.all(occasion => @best_at(occasion) == :gold)
+}
+
 table worth(medal: Medal?) -> Int {
   none          => 0
   some(:bronze) => 1
