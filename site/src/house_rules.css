@@ -1,4 +1,5 @@
 .house-rules { padding-top: 36px; }
+h3 { color: var(--gold); font-size: 1.4rem; font-style: italic; margin-top: 28px; }
 dl { display: grid; gap: 20px; grid-template-columns: repeat(auto-fit, minmax(200px, 1fr)); margin: 12px 0 0; }
 dl > div { border-top: 1px solid var(--line); display: block; padding-top: 10px; }
 dt { color: var(--paper); font: 700 1.15rem var(--font-heading); }

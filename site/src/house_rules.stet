@@ -20,6 +20,24 @@ pub view HouseRules() {
         "Symmetry compares the cloth on your left with that on your right, so late wraps weigh the most."
       </Rule>
     </dl>
+    <h3>"On an evening out"</h3>
+    <dl>
+      <Rule title="Please each guest">
+        "Attend any occasion that you've won, in its own tie. Each guest wants a knot that meets the whole request and hasn't pleased anyone that evening. Any other costs only time, and is still collected."
+      </Rule>
+      <Rule title="Read the request">
+        "It gives the number of wraps and a wish, or two from the opera on. Three stars take 70% symmetry, and four take 90%. If your sides are equal, neither has more cloth."
+      </Rule>
+      <Rule title="Watch the clock">
+        "It runs during each try, at half speed with Slow swing, and stops between tries. A tuck counts only if its ring closes with time left."
+      </Rule>
+      <Rule title="Last the night">
+        "Stirs last all evening, even if you untie, and nobody will guide you. The third stir, the clock running out or leaving ends the evening with no medal."
+      </Rule>
+      <Rule title="Earn a medal">
+        "Please the last guest with half the time left and no stir for gold, with a quarter left for silver, or with less for bronze. Six golds earn a closing story."
+      </Rule>
+    </dl>
   </section>
 }
 
