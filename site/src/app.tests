@@ -33,8 +33,8 @@ test "the longest tie and the fullest page fit a small phone" {
 }
 
 fn is_all_in_view(tab: BrowserTab) -> Bool {
-  boxes = tab.bounding_boxes(css("#stage, .clock, .request, .speech"))
-  boxes.size == 4
+  boxes = tab.bounding_boxes(css("#stage, .clock, .request, .speech, .so-far"))
+  boxes.size == 5
     and boxes.all(box => box.y >= 0.0 and box.y + box.height <= 800.0)
     and not tab.overflows_horizontally(css("html"))
 }
@@ -47,6 +47,7 @@ test "a phone shows the swing, the clock, the request and the guest's words toge
   expect is_all_in_view(tab)
   tie_knot(tab, "CRLRC")
   expect tab.count(css(".refused")) == 1 and is_all_in_view(tab)
+  expect tab.texts(css(".so-far")) == ["5 wraps so far CRLRC"]
 }
 
 test "the rules explain evenings" {

@@ -18,6 +18,7 @@ pub view GuestCard(evening: Evening) {
   live request = evening.request()
   live verdict = evening.verdict()
   live worn = evening.worn
+  live wraps = evening.attempt.tie.wraps
   live clock = clock_face(evening.seconds_left)
 
   <section class="guest-card" aria-label="This evening">
@@ -47,6 +48,10 @@ pub view GuestCard(evening: Evening) {
         for term in terms_of(@request) { <li>{term}</li> }
       </ul>
     </div>
+    <p class="so-far">
+      "{@wraps.size.with_noun("wrap", "wraps")} so far "
+      <b class="code">{@wraps.map(region => region.letter).join("")}</b>
+    </p>
     <Worn knots={@worn} cloth={cloth_for(@occasion)}/>
   </section>
 }
