@@ -19,6 +19,10 @@ pub live is_unreadable = @saved.is_unreadable
 
 // Keeps the evening's medal, if it has earned one.
 pub fn record(evening: Evening) {
+  claim before save(newest) {
+    evening.outcome() is some(:earned(medal)) and newest.has_at_least(evening.occasion(), medal)
+  }
+
   some(:earned(medal)) = evening.outcome() else return
   var newest = all_medals()
   newest.add(evening.occasion(), medal)
@@ -29,6 +33,8 @@ pub fn record(evening: Evening) {
 pub fn save_again() { save(all_medals()) }
 
 fn save(newest: Medals) {
+  proved require newest.keeps(@medals)
+
   if read_now(:local, save_key) != newest { @saved.set(newest) }
   if read_now(:unsent, spare_key) != newest { @spare.set(newest) }
 }

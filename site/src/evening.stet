@@ -39,6 +39,10 @@ pub type Evening {
   claim if @worn.size < @requests.size { @requests[@requests.size - 1].can_be_met(@worn) }
   // A guest who's pleased has the knot that did it on show.
   claim if @worn.size == @requests.size { @attempt.last_move == :tucked(@worn[@requests.size - 1]) }
+  // A guest who's still waiting has refused the knot that's on show, with reason.
+  claim if @worn.size < @requests.size and @attempt.last_move is some(:tucked(knot)) {
+    @worn.has(knot) or not @requests[@requests.size - 1].is_met_by(knot)
+  }
   // No knot is tucked once the clock has run out.
   claim 0.0 <= @seconds_left <= seconds_allowed(@attempt.occasion)
   claim if @attempt.last_move is some(:tucked(_)) { @seconds_left > 0.0 }
@@ -71,6 +75,9 @@ pub fn Evening.request(self) -> Request { @requests[@guest()] }
 
 // What the guest finds wrong with the knot that's on show, if there is one.
 pub fn Evening.verdict(self) -> List<Fault>? {
+  claim (result is not none) == (@attempt.last_move is some(:tucked(_)))
+  claim if result is some(faults) { faults.is_empty() == (@worn.size == @requests.size) }
+
   some(:tucked(knot)) = @attempt.last_move else return none
   @request().faults_of(knot, @worn[..@guest()])
 }

@@ -20,9 +20,7 @@ pub fn medal_for(seconds_left: F64, seconds_allowed: F64, stirs: Int) -> Medal {
 
 pub type Medals { best: Map<Occasion, Medal> }
   // No medal is ever lost or lowered.
-  claim every method {
-    every occasion: Occasion { @worth_at(occasion) >= old @worth_at(occasion) }
-  }
+  claim every method { @keeps(old self) }
 
 pub Medals is Json
 
@@ -49,6 +47,14 @@ table worth(medal: Medal?) -> Int {
 
 spec fn Medals.worth_at(self, occasion: Occasion) -> Int { worth(@best_at(occasion)) }
 
+pub spec fn Medals.keeps(self, earlier: Medals) -> Bool {
+  every occasion: Occasion { @worth_at(occasion) >= earlier.worth_at(occasion) }
+}
+
+pub spec fn Medals.has_at_least(self, occasion: Occasion, medal: Medal) -> Bool {
+  @worth_at(occasion) >= worth(medal)
+}
+
 pub fn Medals.add(edit self, occasion: Occasion, medal: Medal) {
   claim @worth_at(occasion) == max(old @worth_at(occasion), worth(medal))
   claim every other: Occasion { other == occasion or @best_at(other) == old @best_at(other) }
@@ -63,7 +69,12 @@ pub fn Medals.joined_with(self, other: Medals) -> Medals {
   }
 
   var joined = copy self
-  for occasion in Occasion.all {
+  for done, occasion in Occasion.all {
+    invariant every each_one: Occasion {
+      joined.worth_at(each_one)
+        == max(@worth_at(each_one), if Int(each_one) < done { other.worth_at(each_one) } else { 0 })
+    }
+
     if other.best_at(occasion) is some(medal) { joined.add(occasion, medal) }
   }
 
