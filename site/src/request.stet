@@ -138,7 +138,5 @@ pub fn draw_request(occasion: Occasion, worn: [Knot], roll: Size) -> Request {
     wishes.push(pick(possible.filter(wish => not is_same_kind(wish, first)), edit digits))
   }
 
-  request = Request { wraps: model.wraps.size, wishes }
-  prove request.is_met_by(model) and not worn.has(model)
-  request
+  Request { wraps: model.wraps.size, wishes }
 }

@@ -1,4 +1,5 @@
 import ./helpers { collection_of, knot_of }
+import ./wording { terms_of }
 
 fn faults(request: Request, code: Str, worn: Str = "") -> List<Fault> {
   request.faults_of(knot_of(code), collection_of(worn).knots)
@@ -59,4 +60,15 @@ test "from the opera on, a guest has two wishes" {
   expect all_requests(:opera).has(Request { wraps: 7, wishes: [:centers(3), :stars(4)] })
   expect Occasion.all.map(occasion => draw_request(occasion, [], 0).wishes.size)
     == [1, 1, 1, 2, 2, 2]
+}
+
+test "two wishes are of different kinds, and any two kinds can come together" {
+  var pairs = Set<(Text, Text)>()
+  for request in all_requests(:opera) {
+    kinds: List<Text> = terms_of(request).map(term => term.cut(' ').0)
+    expect kinds[1] != kinds[2]
+    _ = pairs.add((kinds[1], kinds[2]))
+  }
+
+  expect pairs.size == 4 * 3
 }
