@@ -75,19 +75,29 @@ These are proved for every sequence of wraps and presses. What's in the last col
 | A dress code is met just when all its demands are: enough knots, the classic, and enough symmetry in a knot that fills the tie. "Your best" is the highest of that size. | career.stet | The figures in the table above, and spelling a knot's wraps to recognize the classic. |
 | Occasions are won in order, and a discovery never takes one away. The tie dreams of the first that isn't won, or else of the last. | career.stet | Ranks. |
 | The promotion that's due is the latest that has been won, unless it has been accepted. | career.stet | Keeping the count of those accepted, showing the one that's due, and its first second. |
+| An occasion can be attended just when it and all before it are won. | career.stet | The buttons, and the check as an evening begins. |
+| A request asks for the tie's most wraps or one fewer, with one wish, or two from the opera on. | request.stet, evening.stet | Telling two kinds of wish apart, and which requests come up. |
+| A waiting guest's request is met by some knot that fits the evening's tie and hasn't pleased anyone. | request.stet, evening.stet | That the draw always has a knot left to describe. |
+| A tucked knot pleases just when it meets the whole request and hasn't pleased before. Otherwise its faults are just what's wrong with it, and the request stays. | request.stet, evening.stet | The stars, and the words for requests and faults. |
+| An evening's tries are tries like any other, all with the one occasion's tie. No stir or time is given back, and no time is taken between tries. | evening.stet | Passing presses and time on to the try. |
+| No knot is tucked once the clock has run out, and nothing is wrapped or tucked after an evening has ended. | evening.stet | How much time each frame takes off the clock, and when in a frame the ring closed. |
+| A medal is earned just when every guest has been pleased, each by a different knot, which takes time left and under three stirs. Gold takes half the time and no stir, and silver a quarter. | evening.stet, medal.stet | The six times. |
+| Adding a medal or joining two sets keeps the better at each occasion. The save that an evening makes has its medal or a better one, and lowers none that the page shows. | medal.stet, cabinet.stet | That the last tuck leads to that save, putting lost medals back, and the storage itself. |
 | No tune is begun while the sound is off. One that has begun plays out. | sound.stet, app.stet | The button. |
 
-The proofs in app.stet, game.stet and sound.stet rely on Stet's experimental model of a page. Those about symmetry and occasions are for calls that return.
+The proofs in app.stet, cabinet.stet, game.stet and sound.stet rely on Stet's experimental model of a page. Those about symmetry, occasions, requests and evenings are for calls that return. The rules about presses hold during an evening until it ends.
 
 These are only tested too:
 
 - Each dress code can be met with its own tie.
+- Gold can be earned at every occasion, by a player who never hesitates.
+- Holding back guides and promotions during an evening, its announcements, and the closing story.
 - There are 254 knots, and each has a name of its own.
 - The figures, advice and drawings that the page shows.
-- Saving, with two tabs, a damaged save, full storage or a killed browser. For the last, the tests undo the writes that a kill can undo.
+- Saving the collection and the medals, with two tabs, a damaged save, full storage or a killed browser. For the last, the tests undo the writes that a kill can undo.
 - The book's fullest page adds little to the cost of a frame. test/swing_speed.py times that in Chromium. After `stet build`, `SITE=site/tmp/site test/swing_speed.py --rates` gives the frame rates with the processor slowed six times.
 
-A save is checked at run time, whenever it's read. If it's garbled, lists a knot twice, or has one with a repeat, an ending that would slip or more than nine wraps, the collection comes from the spare. If there's none, it starts empty and the player is told. The next save sets the damaged text aside, under the storage key `collection.unread`.
+A save is checked at run time, whenever it's read. If it's garbled, lists a knot twice, or has one with a repeat, an ending that would slip or more than nine wraps, the collection comes from the spare. If there's none, it starts empty and the player is told. The next save sets the damaged text aside, under the storage key `collection.unread`. Medals are saved apart from the collection, and are treated in the same way, with a spare of their own.
 
 The tests run the code for sound, but nobody has listened to it. The test browsers draw a frame at every step, so a press that begins between two frames is tested without a page.
 
@@ -97,9 +107,9 @@ The tests run the code for sound, but nobody has listened to it. The test browse
 - A knot may begin in any region, and always begins over. Left and right are the player's, and a mirror image is another discovery.
 - Symmetry is the cloth on the lighter side over that on the heavier, rounded down. Wraps take 6, 8, 10 cm and so on, which makes 100% a small puzzle.
 - The swing stops while a press lasts, and for 0.4 s after each move. A short press in that rest is ignored, so a double click isn't a repeat.
-- A try that the player starts, by going on, Untie, "Guide me" or accepting a promotion, opens with the same rest. The first try after the page opens has none.
+- A try that the player starts, by going on, Untie, "Guide me", accepting a promotion, or beginning or ending an evening, opens with the same rest. The first try after the page opens has none.
 - "Guide me" unties a knot in progress without asking.
-- The stage ignores the pointer for 0.4 s after the Collection or Rules link is followed or a knot's close-up is closed, since those can leave it under the second half of a double click.
+- The stage ignores the pointer for 0.4 s after the Collection, Evenings or Rules link is followed, or a knot's close-up or the reread closing story is closed, since those can leave it under the second half of a double click.
 - Under ten frames a second, the swing, the rest and the ring slow down. A press of 0.55 s still tries the tuck, at the latest when it's let go.
 - Space and Enter are left to the browser once two thirds of the stage have been scrolled away.
 - A click on one of the book's tabs leaves the focus nowhere and the page where it is, so Space still wraps while the stage shows. A tab that's reached by the keyboard keeps its keys.
@@ -108,19 +118,28 @@ The tests run the code for sound, but nobody has listened to it. The test browse
 - Each tuck also saves a spare of the collection, which outlasts a crash, and knots that the save loses are put back from it. So starting afresh takes clearing all of the site's data.
 - A damaged save with no spare isn't rescued knot by knot. One bad knot empties the collection.
 - If the storage is full or refused, the player is told. The knots stay until the page is closed, and are saved with the next tuck once there's room.
-- A promotion is announced when the page opens and when the player starts a try, until it's accepted in any tab. If several are waiting, the latest is announced, and accepting it accepts them all. There's no fanfare as the page opens, since a browser allows no sound then.
+- A promotion is announced when the page opens and when the player starts a practice try, until it's accepted in any tab. If several are waiting, the latest is announced, and accepting it accepts them all. There's no fanfare as the page opens, since a browser allows no sound then.
 - For a promotion's first second on screen, its button is dimmed and only Escape accepts it. A press that begins in that second doesn't count, however long it's held.
 - The count of accepted promotions is saved at each tuck and acceptance, and outlasts a crash. It comes back a moment after the page opens, so a promotion that was accepted just before the crash can flash up until then.
 - A collection that was saved without that count announces nothing that it had already won.
 - If the storage refuses an acceptance, it holds until the page is closed, and is saved with the next tuck.
-- A try that hasn't begun takes the longer tie as soon as it's earned in another tab. The announcement waits for the next try.
+- A practice try that hasn't begun takes the longer tie as soon as it's earned in another tab. The announcement waits for the next try.
+- An evening's clock keeps real time. So under ten frames a second, when the swing slows down, the clock doesn't. It also runs while the book or the rules are being read.
+- The clock shows whole seconds, rounded up. A medal's announcement gives the time left in tenths, rounded down.
+- Each occasion has its own guests, who come in the same order with the same lines. A request is drawn by choosing a knot that hasn't pleased, and then wishes that it meets. Two wishes are of different kinds.
+- A medal is announced when the player goes on from the last knot, by a press, Untie or Leave. Any other end is announced at once. Each announcement has a promotion's first second, but isn't shown again after a reload.
+- Untie after a guest is pleased goes on to the next guest. "Leave" doesn't ask first.
+- No other evening can be attended, and the closing story can't be read, until an evening is over.
+- A guide that was begun before an evening comes back after it, unless its knot was tied there.
+- The closing story follows the announcement of the sixth gold, and is then kept with the evenings. Reading it again leaves a knot in progress alone.
+- A medal that the storage refuses stays until the page is closed, and is saved with the next tuck. After a crash, medals come back a moment after the page opens.
 
 ## The code
 
 It's in site/src, with each file's tests and styles beside it.
 
-- **Rules,** with no vars or views: knot, tie, swing, attempt, catalog, collection, career and advice.
-- **State:** game, progress, options and sound.
-- **Views:** app, stage, workbench, invitation, promotion, knot_card, book and house_rules. The SVG scenes are in pictures/.
+- **Rules,** with no vars or views: knot, tie, swing, attempt, catalog, collection, career, request, evening, medal, cast, wording and advice.
+- **State:** game, progress, cabinet, options and sound.
+- **Views:** app, stage, workbench, invitation, guest_card, evenings, announcement, promotion, farewell, closing_story, knot_card, book and house_rules. The SVG scenes are in pictures/.
 
 It uses Stet's look, icons, dialog and tabs. It leaves out shortcuts, which hears a key go down but not come up, and so can't tell a long press. It also leaves out toasts, since the news belongs on the stage where the player is looking, and tooltips, since every control has a label that shows.
