@@ -1,6 +1,6 @@
 import test_tabs { BrowserTab, TabStorageArea, css, wait }
 import ./player {
-  attend, clerks_knots, leave, next_try, open_game, open_game_with, please_everyone, tie_knot,
+  attend, clerks_knots, leave, open_game, open_game_with, please_everyone, tie_knot, tuck,
   undo_saves,
 }
 
@@ -39,6 +39,19 @@ test "an old save has no medals, and nor has an evening that's left" {
   leave(tab)
   expect shown(tab) == ["No", "No", "No", "No", "No", "No"]
   expect tab.stored(:local, save_key) is none
+}
+
+test "a lesser medal is saved as what it is, and a better one replaces it" {
+  set_time_limit(120s)
+  tab = open_game_with(clerks_knots)
+  for expected in ["Bronze", "Silver"] {
+    attend(tab)
+    if expected == "Bronze" { dawdle(tab) } else { tuck(tab) }
+    please_everyone(tab)
+    tab.reload()
+    expect shown(tab) == [expected, "No", "No", "No", "No", "No"]
+    expect tab.attribute(css(".medallion"), "data-medal") == expected.lower_ascii()
+  }
 }
 
 test "gold is saved before going on, and outlasts a bronze in another tab" {

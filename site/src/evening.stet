@@ -112,9 +112,17 @@ pub fn Evening.outcome(self) -> Outcome? {
   if @has_walked_out { :walked_out } else { none }
 }
 
-pub fn Evening.press(edit self) { @attempt.press() }
+pub fn Evening.press(edit self) {
+  claim identical(self, Evening { ..old self, attempt: @attempt })
 
-pub fn Evening.cancel_press(edit self) { @attempt.cancel_press() }
+  @attempt.press()
+}
+
+pub fn Evening.cancel_press(edit self) {
+  claim identical(self, Evening { ..old self, attempt: @attempt })
+
+  @attempt.cancel_press()
+}
 
 pub fn Evening.release(edit self) -> Move? {
   claim @requests == old @requests and @worn == old @worn and @seconds_left == old @seconds_left
@@ -195,6 +203,7 @@ pub fn Evening.start_try(edit self, roll: Size) {
 
 pub fn Evening.leave(edit self) {
   claim @outcome() == ((old @outcome()) else :walked_out)
+  claim identical(self, Evening { ..old self, has_walked_out: true })
 
   @has_walked_out = true
 }
