@@ -174,8 +174,10 @@ test "whatever a click moves out of the way, its second half doesn't press the s
   set_time_limit(120s)
   uncovering = each(Uncovering.all)
   tab = open_game_with("LRC")
-  tab.resize(1280, 1300)
-  expect tab.bounding_box(css("#stage")).height > 0.0  // Only Chromium scrolls.
+
+  // The page has just enough room to scroll the stage up to where the links were.
+  page_height = tab.bounding_box(css("main")).height.to_int() else panic("the page has no height")
+  tab.resize(1280, page_height - 90)
   if uncovering == :beside_a_close_up { tab.click("The Oriental") }
   match uncovering {
     :collection_link => tab.hover("Collection: 1")
