@@ -24,6 +24,10 @@ It's HTML and SVG, written in Stet, whose pages are experimental. It has only be
     stet prove --thorough
     stet test --thorough --scripts
 
+## An open question
+
+What should the host ask for when the classic has already pleased an earlier guest? Every request has to be one that an unworn knot can meet, so for now that host says why not, and makes a random request. It's always the player's choice, since no earlier guest asks for what only the classic could give. The other ways are for earlier guests to refuse the classic, or for the host to accept a worn one, and each would change a rule.
+
 ## Evenings out
 
 You can attend any occasion that you've won, as often as you like, in that occasion's own tie.
@@ -37,9 +41,12 @@ You can attend any occasion that you've won, as often as you like, in that occas
 | State banquet | 7 | 5:00 | 7 or 8 | 2 |
 | Coronation | 8 | 6:00 | 8 or 9 | 2 |
 
-- **Guests** come one at a time, each with a request drawn at random. A wish is for the region to begin in, the exact number of center wraps, the side with more cloth, or at least three or four stars.
+- **Guests** come one at a time, and each but the last has a request drawn at random, as in the table. A wish is for the region to begin in, the exact number of center wraps, the side with more cloth, or at least three or four stars.
+- **The host** is the last guest, and asks for the classic in the occasion's dress code, by its name and its number of wraps. Offered any other knot, the host spells out its letters, which then stay with the request. If the classic has already pleased someone that evening, the host makes a random request instead (see the open question above).
 - **A knot pleases** if it meets the whole request and hasn't pleased anyone that evening. Otherwise the guest says all that's wrong, and waits. It's collected either way.
 - **The clock** runs throughout each try, and stops between tries and while the tab is hidden. "Slow swing" halves its speed. A tuck counts only if its ring closes with time left.
+- **The line under the stage** advises finishing or tucking only at the number of wraps that's asked for, and Untie once no knot of that number can be made. It gives no help with wishes or the classic.
+- **On a phone,** the guest's card also shows the wraps so far, the stirs and each side's cloth.
 - **Stirs** last all evening, and there's no "Guide me". A promotion's announcement and its tie wait until the evening is over.
 - **Pleasing the last guest** earns gold with half the time left and no stir, or else silver with a quarter left, or else bronze. The third stir, the clock or "Leave" ends the evening with no medal, and a reload drops it.
 - **Each occasion's best medal** is saved as it's earned. Six golds earn a closing story.
@@ -49,6 +56,8 @@ These must always hold:
 - Every request can be met, with that evening's tie, by a knot that hasn't pleased anyone that evening.
 - A medal is earned only by pleasing every guest in time, and is never lost or lowered.
 - The rules of wrapping, tucking, length and discovery hold during an evening too.
+- A guest who asks for a classic is pleased by no other knot.
+- Only the last guest asks for a knot by name.
 
 ## The rules
 
