@@ -26,6 +26,16 @@ pub table dress_code(occasion: Occasion) -> List<Demand> {
   :coronation    => [:count(22), :classic(:balthus), :symmetry(9, 100)]
 }
 
+pub fn classic_for(occasion: Occasion) -> Classic {
+  claim dress_code(occasion).has(:classic(result))
+
+  for demand in dress_code(occasion) {
+    if demand is :classic(classic) { return classic }
+  }
+
+  panic("every dress code has a classic")
+}
+
 pub fn Demand.is_met(self, knots: [Knot]) -> Bool {
   claim result == match self {
     :count(count) => count <= knots.size

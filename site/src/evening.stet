@@ -1,9 +1,9 @@
 // An evening out: a run of tries against one clock, to please each guest in turn.
 import ./attempt { Attempt, Move, stirs_to_wake }
-import ./career { Occasion }
+import ./career { Occasion, classic_for }
 import ./knot { Knot }
 import ./medal { Medal, medal_for }
-import ./request { Fault, Request, draw_request }
+import ./request { Fault, Request, draw_request, request_for }
 
 pub type Outcome = earned(Medal) | woken | out_of_time | walked_out
 
@@ -18,6 +18,17 @@ pub table seconds_allowed(occasion: Occasion) -> F64 {
   :coronation    => 360.0
 }
 
+// The request of the guest who comes once the knots in `worn` have pleased. The last guest asks for
+// the classic, unless it has been worn and so couldn't please. No other request needs the classic.
+fn next_request(occasion: Occasion, worn: [Knot], roll: Size) -> Request {
+  classic = classic_for(occasion)
+  if worn.size == guest_count(occasion) - 1 and not worn.has(classic.knot()) {
+    return request_for(classic)
+  }
+
+  draw_request(occasion, worn + [classic.knot()], roll)
+}
+
 // `requests` has one for each guest who has come, and `worn` the knot that pleased each. A guest
 // who has been pleased stays until the next try.
 pub type Evening {
@@ -28,12 +39,20 @@ pub type Evening {
   has_walked_out: Bool = false,
 }
   claim 1 <= @requests.size <= guest_count(@attempt.occasion)
-  claim every request in @requests { request.suits(@attempt.occasion) }
   // Each guest before this one was pleased, by a different knot that met the whole request.
   claim @requests.size - 1 <= @worn.size <= @requests.size
   claim every i in 0..@worn.size { @requests[i].is_met_by(@worn[i]) }
   claim every later in 0..@worn.size {
     every earlier in 0..later { @worn[earlier] != @worn[later] }
+  }
+  // The host asks for the classic unless it has been worn, and every other request is a drawn one.
+  claim every i, request in @requests {
+    classic = classic_for(@attempt.occasion)
+    if i == guest_count(@attempt.occasion) - 1 and not @worn[..i].has(classic.knot()) {
+      request == request_for(classic)
+    } else {
+      request.suits(@attempt.occasion)
+    }
   }
   // A guest who's waiting can be pleased.
   claim if @worn.size < @requests.size { @requests[@requests.size - 1].can_be_met(@worn) }
@@ -60,7 +79,7 @@ pub fn Evening.new(occasion: Occasion, roll: Size) -> Evening {
 
   Evening {
     attempt: Attempt(occasion, is_resting: true),
-    requests: [draw_request(occasion, [], roll)],
+    requests: [next_request(occasion, [], roll)],
     worn: [],
     seconds_left: seconds_allowed(occasion),
   }
@@ -196,7 +215,7 @@ pub fn Evening.start_try(edit self, roll: Size) {
 
   if @outcome() is not none { return }
   occasion = @occasion()
-  if @worn.size == @requests.size { @requests.push(draw_request(occasion, @worn, roll)) }
+  if @worn.size == @requests.size { @requests.push(next_request(occasion, @worn, roll)) }
 
   @attempt = Attempt(occasion, is_resting: true, stirs: @attempt.stirs)
 }

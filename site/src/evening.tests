@@ -1,5 +1,8 @@
+import ./catalog { knots_of_size }
 import ./helpers { answers_to, knot_of, wraps_of }
 import ./knot { Region }
+import ./request { Wish }
+import ./wording { terms_of }
 
 fn pass(edit evening: Evening, seconds: F64, pace: F64 = 1.0) -> Move? {
   evening.advance(seconds, seconds, pace: pace)
@@ -35,10 +38,35 @@ fn please(edit evening: Evening) { tie(edit evening, an_answer(evening)) }
 
 fn roll_for(request: Request, worn: [Knot] = []) -> Size {
   for roll in 0..100 {
-    if draw_request(:interview, worn, roll) == request { return roll }
+    if next_request(:interview, worn, roll) == request { return roll }
   }
 
   panic("nobody at the interview asks for that")
+}
+
+// LRC has pleased the first guest, and `second` the next.
+fn at_the_founder(second: Str = "CLRC") -> Evening {
+  var evening = Evening(:interview, roll_for(Request { wraps: 3, wishes: [:begins(:left)] }))
+  tie(edit evening, "LRC")
+  wish: Wish = if second == "CLRC" { :begins(:center) } else { :centers(1) }
+  evening.start_try(roll_for(Request { wraps: 4, wishes: [wish] }, worn: evening.worn))
+  tie(edit evening, second)
+  evening.start_try(0)
+  expect evening.guest() == 2
+  evening
+}
+
+// Pleases each guest before the host, and never with the classic.
+fn at_the_host(occasion: Occasion, rolls: [u32; 8]) -> Evening {
+  var evening = Evening(occasion, rolls[0])
+  for guest in 1..guest_count(occasion) {
+    expect evening.request().wishes.all(wish => wish is not :classic(_))
+    answers = answers_to(evening.request(), evening.worn + [classic_for(occasion).knot()])
+    tie(edit evening, answers[0].code())
+    evening.start_try(rolls[guest])
+  }
+
+  evening
 }
 
 test "each evening has its own tie, guests and clock, and opens with a rest" {
@@ -178,4 +206,52 @@ test "every guest can be pleased, soon enough for gold" (rolls: [u32; 8]) {
   }
 
   expect evening.outcome() == :earned(:gold)
+}
+
+test "the Founder asks for the Four-in-Hand, which earns gold with 50 s left" {
+  var evening = at_the_founder()
+  expect terms_of(evening.request()) == ["4 wraps", "The Four-in-Hand"]
+  wrap(edit evening, "LRLC")
+  evening.seconds_left = 50.55
+  _ = hold(edit evening)
+  expect evening.outcome() == :earned(:gold)
+}
+
+test "each host asks for the occasion's classic, and takes no other knot" (rolls: [u32; 8]) {
+  set_time_limit(120s)
+  (occasion, name, code) = each(
+    (Occasion.interview, "The Four-in-Hand", "LRLC"),
+    (Occasion.board_meeting, "The Pratt", "LCLRC"),
+    (Occasion.wedding, "The Half-Windsor", "LRCLRC"),
+    (Occasion.opera, "The St Andrew", "LRLCRLC"),
+    (Occasion.banquet, "The Windsor", "LCRLCRLC"),
+    (Occasion.coronation, "The Balthus", "LCRCLCRLC"),
+  )
+  var evening = at_the_host(occasion, rolls)
+  expect terms_of(evening.request()) == ["{code.size} wraps", name]
+  expect answers_to(evening.request(), []) == [knot_of(code)]
+  tie(edit evening, code)
+  expect evening.outcome() == :earned(:gold)
+}
+
+test "the Chairwoman refuses the Nicky, although it's a classic of five wraps" {
+  var evening = at_the_host(:board_meeting, [0; 8])
+  tie(edit evening, "LCRLC")
+  expect evening.verdict() == some([:missed(:classic(:pratt))]) and evening.attempt.stirs == 0
+}
+
+test "the classic may please an earlier guest, and then the host asks for another knot" {
+  var evening = at_the_founder(second: "LRLC")
+  expect evening.request().wishes.all(wish => wish is not :classic(_))
+  please(edit evening)
+  expect evening.outcome() == :earned(:gold)
+}
+
+// Of the knots of four wraps, only the Four-in-Hand begins on the left.
+test "no guest before the host needs the classic" {
+  first = each(knots_of_size(3) + knots_of_size(4))
+  for roll in 0..100 {
+    expect answers_to(next_request(:interview, [], roll), [knot_of("LRLC")]).size > 0
+    expect answers_to(next_request(:interview, [first], roll), [first, knot_of("LRLC")]).size > 0
+  }
 }

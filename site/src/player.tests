@@ -2,6 +2,7 @@
 import json
 import test_tabs { BrowserTab, css, open_blank_tab, wait }
 import ./career { Occasion }
+import ./catalog { Classic }
 import ./helpers { answers_to, collection_of, knot_of, wraps_of }
 import ./knot { Region }
 import ./request { Request, Wish }
@@ -99,6 +100,7 @@ fn number_in(term: Str) -> Int { term.words().list().filter_map(word => word.to_
 fn read_wish(term: Str) -> Wish {
   if term.starts_with("Exactly") { return :centers(number_in(term)) }
   if term.starts_with("At least") { return :stars(number_in(term)) }
+  if Classic.all.first_where(it => term == "The {it.title}") is some(it) { return :classic(it) }
   region = Region.from_name(term.cut_last(' ').1 else "") else panic("{term} isn't a wish")
   if term.starts_with("Begin") { :begins(region) } else { :heavier(region) }
 }

@@ -1,9 +1,15 @@
 // What a guest asks of a knot, and how a request is drawn so that it can always be met.
 import ./career { Occasion }
-import ./catalog { knots_of_size }
+import ./catalog { Classic, knots_of_size }
 import ./knot { Knot, Region, cloth_in, rating_for }
 
-pub type Wish = begins(Region) | centers(Int) | heavier(Region) | stars(at_least: Int)
+pub type Wish =
+  | begins(Region)
+  | centers(Int)
+  | heavier(Region)
+  | stars(at_least: Int)
+  | classic(Classic)
+
 pub data Request { wraps: Int, wishes: List<Wish> }
 pub type Fault = wrap_count | missed(Wish) | worn
 
@@ -28,6 +34,7 @@ pub fn Wish.is_met_by(self, knot: Knot) -> Bool {
     :heavier(:right) => result == (right > left)
     :heavier(:center) => not result
     :stars(count) => result == (rating_for(knot.symmetry()).stars >= count)
+    :classic(classic) => result == (knot.wraps == classic.knot().wraps)
   }
 
   match self {
@@ -35,6 +42,7 @@ pub fn Wish.is_met_by(self, knot: Knot) -> Bool {
     :centers(count) => center_wraps(knot) == count
     :heavier(side) => heavier_side(knot) == side
     :stars(count) => stars_of(knot) >= count
+    :classic(classic) => knot == classic.knot()
   }
 }
 
@@ -56,7 +64,7 @@ pub spec fn Request.can_be_met(self, worn: [Knot]) -> Bool {
   any knot: Knot { @is_met_by(knot) and not worn.has(knot) }
 }
 
-// Whether this is the kind of request that the occasion's guests make.
+// Whether this is the kind of request that's drawn for the occasion's guests.
 pub spec fn Request.suits(self, occasion: Occasion) -> Bool {
   has_wishes = if Int(occasion) < Int(Occasion.opera) {
     @wishes.size == 1
@@ -67,8 +75,12 @@ pub spec fn Request.suits(self, occasion: Occasion) -> Bool {
   has_wishes
     and occasion.most_wraps - 1 <= @wraps <= occasion.most_wraps
     and every wish in @wishes {
-      if wish is :stars(count) { 3 <= count <= 4 }
+      wish is not :classic(_) and if wish is :stars(count) { 3 <= count <= 4 }
     }
+}
+
+pub fn request_for(classic: Classic) -> Request {
+  Request { wraps: classic.knot().wraps.size, wishes: [:classic(classic)] }
 }
 
 // Everything that's wrong with a knot. It pleases if there's nothing.
@@ -102,7 +114,7 @@ fn unworn_knots(occasion: Occasion, worn: [Knot]) -> List<Knot> {
 fn wishes_met_by(knot: Knot) -> List<Wish> {
   claim every wish in result { wish.is_met_by(knot) }
   claim every wish in result {
-    if wish is :stars(count) { 3 <= count <= 4 }
+    wish is not :classic(_) and if wish is :stars(count) { 3 <= count <= 4 }
   }
 
   var wishes: List<Wish> = [:begins(knot.wraps[0]), :centers(center_wraps(knot))]

@@ -12,6 +12,7 @@ fn term_for(wish: Wish) -> Text {
     :centers(count) => "Exactly {count.with_noun("center wrap", "center wraps")}"
     :heavier(side) => "More cloth {place(side)}"
     :stars(count) => "At least {count} stars"
+    :classic(classic) => "The {classic.title}"
   }
 }
 
@@ -30,6 +31,7 @@ pub fn complaint(fault: Fault, request: Request, knot: Knot) -> Text {
     :missed(:heavier(side)) => "Its heavier side isn't the {side.name}."
     :missed(:stars(count)) =>
       "It has {stars_of(knot).with_noun("star", "stars")}, and I wanted at least {count}."
+    :missed(:classic(classic)) => "It isn't the {classic.title}, which goes {classic.code}."
     :worn => "It has already been worn tonight."
   }
 }

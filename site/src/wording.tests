@@ -30,6 +30,9 @@ expect complaints(
     "It has already been worn tonight.",
   ]
 
+expect complaints(Request { wraps: 4, wishes: [:classic(:four_in_hand)] }, "RLRC")
+  == ["It isn't the Four-in-Hand, which goes LRLC."]
+
 expect [360.0, 90.0, 89.2, 59.5, 0.3, 0.0].map(clock_face)
   == ["6:00", "1:30", "1:30", "1:00", "0:01", "0:00"]
 
