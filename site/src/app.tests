@@ -53,7 +53,8 @@ test "a phone shows the swing, the clock, the request and the guest's words toge
 test "the rules explain evenings" {
   tab = open_game_with("")
   expect tab.texts(css("#rules dt"))[5..] == [
-    "Please each guest", "Read the request", "Watch the clock", "Last the night", "Earn a medal",
+    "Please each guest", "Read the request", "Meet the host", "Watch the clock", "Last the night",
+    "Earn a medal",
   ]
 }
 

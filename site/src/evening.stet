@@ -1,6 +1,7 @@
 // An evening out: a run of tries against one clock, to please each guest in turn.
 import ./attempt { Attempt, Move, stirs_to_wake }
 import ./career { Occasion, classic_for }
+import ./catalog { Classic }
 import ./knot { Knot }
 import ./medal { Medal, medal_for }
 import ./request { Fault, Request, draw_request, request_for }
@@ -30,12 +31,14 @@ fn next_request(occasion: Occasion, worn: [Knot], roll: Size) -> Request {
 }
 
 // `requests` has one for each guest who has come, and `worn` the knot that pleased each. A guest
-// who has been pleased stays until the next try.
+// who has been pleased stays until the next try. `spelled_out` is the classic whose letters the
+// host has given away.
 pub type Evening {
   pub readonly attempt: Attempt,
   pub readonly requests: List<Request>,
   pub readonly worn: List<Knot>,
   pub readonly seconds_left: F64,
+  pub readonly spelled_out: Classic? = none,
   has_walked_out: Bool = false,
 }
   claim 1 <= @requests.size <= guest_count(@attempt.occasion)
@@ -89,6 +92,8 @@ pub fn Evening.occasion(self) -> Occasion { @attempt.occasion }
 
 // Which guest has come, counting from 0.
 pub fn Evening.guest(self) -> Int { @requests.size - 1 }
+
+pub fn Evening.is_host(self) -> Bool { @guest() == guest_count(@occasion()) - 1 }
 
 pub fn Evening.request(self) -> Request { @requests[@guest()] }
 
@@ -186,7 +191,11 @@ pub fn Evening.advance(edit self, seconds: F64, elapsed: F64, pace: F64 = 1.0) -
   move = @attempt.advance(seconds, pace: pace)
   if move is some(:tucked(knot)) {
     @seconds_left = left_at_ring
-    if @requests[@requests.size - 1].faults_of(knot, @worn).is_empty() { @worn.push(knot) }
+    if @requests[@requests.size - 1].faults_of(knot, @worn).is_empty() {
+      @worn.push(knot)
+    } else {
+      @spelled_out = @requests[@requests.size - 1].classic()
+    }
   } else {
     @seconds_left = run_down(@seconds_left, pace * elapsed)
   }

@@ -16,6 +16,7 @@ header button { color: var(--paper); }
 
 .visit { display: grid; gap: 6px; }
 h2 { font-size: clamp(1.1rem, 1.8vw, 1.5rem); line-height: 1; }
+.host { background: var(--ink); border-radius: 7px; color: var(--gold); font: 700 0.75rem / 1 var(--font-sans); padding: 2px 7px; vertical-align: 0.15em; }
 .speech { font: italic clamp(1rem, 1.5vw, 1.2rem) / 1.2 var(--font-heading); }
 .pleased { color: #1b5e47; }
 .refused { color: #a3302c; }

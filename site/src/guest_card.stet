@@ -1,5 +1,6 @@
 // The evening so far: the clock, the guest's request and the knots that have pleased.
 import icons { Icon }
+import ./career { classic_for }
 import ./cast { guests_at }
 import ./evening { Evening, guest_count }
 import ./game
@@ -15,6 +16,8 @@ pub view GuestCard(evening: Evening) {
   live occasion = evening.occasion()
   live guest = evening.guest()
   live speaker = guests_at(@occasion)[@guest]
+  live is_host = evening.is_host()
+  live spelled_out = evening.spelled_out
   live request = evening.request()
   live verdict = evening.verdict()
   live worn = evening.worn
@@ -35,17 +38,25 @@ pub view GuestCard(evening: Evening) {
       </button>
     </header>
     <div class="visit" aria-live="polite">
-      <h2>{@speaker.name}</h2>
+      <h2>
+        {@speaker.name}
+        if @is_host { " " <span class="host">"Host"</span> }
+      </h2>
       if @verdict is some(faults) and game.ending is some(:tied(knot)) {
         <p class="speech" class.pleased={faults.is_empty()} class.refused={not faults.is_empty()}>
           if faults.is_empty() { "Just what I asked for!" }
           {faults.map(fault => complaint(fault, @request, knot)).join(" ")}
+        </p>
+      } else if @is_host and @request.classic() is none {
+        <p class="speech">
+          "“{@speaker.line} I'd ask for the {classic_for(@occasion).title}, but it's been worn.”"
         </p>
       } else {
         <p class="speech">"“{@speaker.line}”"</p>
       }
       <ul class="request" aria-label="The request">
         for term in terms_of(@request) { <li>{term}</li> }
+        if @spelled_out is some(classic) { <li class="code">{classic.code}</li> }
       </ul>
     </div>
     <p class="so-far">

@@ -1,7 +1,7 @@
 import test_tabs { BrowserTab, css, wait }
 import ./player {
   an_answer, announced, attend, clerks_knots, drawn_wraps, leave, next_try, open_game_with,
-  please_everyone, tie_knot, tuck, wrap,
+  please_everyone, reach_the_host, tie_knot, tuck, wrap,
 }
 
 with test_tabs
@@ -178,4 +178,74 @@ test "guests come one at a time, each with a picture and a line, and show what t
 
   leave(tab)
   expect tab.count(css(".visitor")) == 0
+}
+
+fn asked(tab: BrowserTab) -> Text { tab.texts(css(".request li")).join(", ") }
+
+test "the Founder is marked as the host, and is pleased by a Four-in-Hand from memory" {
+  set_time_limit(120s)
+  tab = at_the_interview()
+  reach_the_host(tab)
+  expect tab.is_visible("Guest 3 of 3") and tab.is_visible("Host")
+  expect tab.texts(css(".visit h2, .speech"))
+    == ["The Founder Host", "“I started out as a shoelace, you know.”"]
+  expect asked(tab) == "4 wraps, The Four-in-Hand" and not tab.has_text(css(".play"), "LRLC")
+  tie_knot(tab, "LRLC")
+  expect asked(tab) == "4 wraps, The Four-in-Hand" and tab.has_text(css(".advice"), "a gold medal!")
+}
+
+test "only a refusal spells out the classic, and its letters stay until the evening ends" {
+  set_time_limit(120s)
+  hidden = "4 wraps, The Four-in-Hand"
+  spelled_out = "4 wraps, The Four-in-Hand, LRLC"
+  tab = at_the_interview()
+  reach_the_host(tab)
+  wrap(tab, "LL")
+  tab.click("Untie")
+  wait(500ms)
+  expect tab.is_visible("Stirs: 1 of 3") and asked(tab) == hidden
+  wrap(tab, "RLRL")
+  expect tab.has_text(css(".advice"), "The cloth ran out") and asked(tab) == hidden
+  next_try(tab)
+
+  tie_knot(tab, "RLRC")
+  expect tab.texts(css(".speech")) == ["It isn't the Four-in-Hand, which goes LRLC."]
+  expect tab.is_visible("Stirs: 1 of 3") and asked(tab) == spelled_out
+  next_try(tab)
+  expect asked(tab) == spelled_out
+  wrap(tab, "L")
+  tab.click("Untie")
+  wait(500ms)
+  expect asked(tab) == spelled_out
+  tie_knot(tab, "LRLC")
+  expect tab.texts(css(".speech")) == ["Just what I asked for!"] and asked(tab) == spelled_out
+
+  leave(tab)
+  tab.click(css("[role=tab]", showing: "4 wraps"))
+  expect tab.texts(css(".found .code")).has("RLRC")
+  attend(tab)
+  reach_the_host(tab)
+  expect asked(tab) == hidden
+}
+
+test "a host whose classic has been worn says so, and can still be pleased" {
+  set_time_limit(120s)
+  tab = at_the_interview()
+  for _ in 0..100 {
+    if asked(tab) == "4 wraps, More cloth on the left" { break }
+    leave(tab)
+    attend(tab)
+  }
+
+  tie_knot(tab, "LRLC")
+  next_try(tab)
+  tie_knot(tab, an_answer(tab))
+  next_try(tab)
+  expect tab.is_visible("Host") and not asked(tab).contains("Four-in-Hand")
+  expect tab.has_text(css(".speech"), "I'd ask for the Four-in-Hand, but it's been worn.")
+  tie_knot(tab, "LRLC")
+  expect tab.has_text(css(".speech"), "already been worn") and not asked(tab).contains("LRLC")
+  next_try(tab)
+  please_everyone(tab)
+  expect tab.has_text(css(".advice"), "a gold medal!")
 }

@@ -1,8 +1,9 @@
 // Plays the page as a person would, by watching the swing.
 import json
 import test_tabs { BrowserTab, css, open_blank_tab, wait }
-import ./career { Occasion }
+import ./career { Occasion, classic_for }
 import ./catalog { Classic }
+import ./evening { guest_count }
 import ./helpers { answers_to, collection_of, knot_of, wraps_of }
 import ./knot { Region }
 import ./request { Request, Wish }
@@ -105,12 +106,13 @@ fn read_wish(term: Str) -> Wish {
   if term.starts_with("Begin") { :begins(region) } else { :heavier(region) }
 }
 
-// A knot that would please the guest, going only by what the page shows.
-pub fn an_answer(tab: BrowserTab) -> Text {
-  terms = tab.texts(css(".request li"))
+// A knot that would please the guest, going only by what the page shows. It's none of those in
+// `sparing`.
+pub fn an_answer(tab: BrowserTab, sparing: Str = "") -> Text {
+  terms = tab.texts(css(".request li:not(.code)"))
   request = Request { wraps: number_in(terms[0]), wishes: terms[1..].map(term => read_wish(term)) }
   worn = tab.texts(css(".worn .code")).map(code => knot_of(code))
-  answers_to(request, worn)[0].code()
+  answers_to(request, worn + collection_of(sparing).knots)[0].code()
 }
 
 // Pleases each guest who's left, and stops with the last knot on show.
@@ -119,5 +121,14 @@ pub fn please_everyone(tab: BrowserTab) {
   while tab.is_visible("It pleases! Press for the next guest.") {
     next_try(tab)
     tie_knot(tab, an_answer(tab))
+  }
+}
+
+// Pleases each guest before the host, and saves the classic.
+pub fn reach_the_host(tab: BrowserTab, occasion: Occasion = :interview) {
+  for _ in 1..guest_count(occasion) {
+    expect not tab.is_visible("Host")
+    tie_knot(tab, an_answer(tab, sparing: classic_for(occasion).code))
+    next_try(tab)
   }
 }

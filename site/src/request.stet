@@ -83,6 +83,11 @@ pub fn request_for(classic: Classic) -> Request {
   Request { wraps: classic.knot().wraps.size, wishes: [:classic(classic)] }
 }
 
+// The classic that's asked for by name, if there is one.
+pub fn Request.classic(self) -> Classic? {
+  if @wishes is [:classic(classic)] { classic } else { none }
+}
+
 // Everything that's wrong with a knot. It pleases if there's nothing.
 pub fn Request.faults_of(self, knot: Knot, worn: [Knot]) -> List<Fault> {
   claim result.is_empty() == (@is_met_by(knot) and not worn.has(knot))
