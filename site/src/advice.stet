@@ -16,23 +16,57 @@ fn quickest_finish(wraps: [Region]) -> List<Region> {
   }
 }
 
-fn next_step(tie: Tie) -> Text {
-  if tie.wraps.is_empty() {
-    return "Click, tap or press Space to wrap the tie where it's swinging. Don't wake him."
-  }
+const first_step = "Click, tap or press Space to wrap the tie where it's swinging. Don't wake him."
 
-  finish = quickest_finish(tie.wraps)
-  if finish.size > tie.wraps_left() {
-    return "There's too little cloth to finish. Untie, and try again."
-  }
-
+fn finishing_step(finish: [Region]) -> Text {
   match finish {
-    [] if tie.wraps_left() >= 3 => "Press and hold to tuck, or wrap on for a grander knot."
     [] => "Now press and hold until the ring closes, to tuck."
     [_] => "Wrap the center, and a tuck will hold."
     [side, _] => "To finish, wrap {side.name} and then center."
     else => "To finish, wrap each side and then the center."
   }
+}
+
+fn next_step(tie: Tie) -> Text {
+  if tie.wraps.is_empty() { return first_step }
+  finish = quickest_finish(tie.wraps)
+  if finish.size > tie.wraps_left() {
+    return "There's too little cloth to finish. Untie, and try again."
+  }
+
+  if finish.is_empty() and tie.wraps_left() >= 3 {
+    return "Press and hold to tuck, or wrap on for a grander knot."
+  }
+
+  finishing_step(finish)
+}
+
+// Just `count` more wraps after which a tuck would hold, or none if there are no such wraps.
+fn exact_finish(wraps: [Region], count: Int) -> List<Region>? {
+  require count <= 3
+
+  match (count, wraps) {
+    (0, [.., :left, :right, :center] | [.., :right, :left, :center]) => []
+    (1, [.., :left, :right] | [.., :right, :left]) => [:center]
+    (2, [.., :left]) => [:right, :center]
+    (2, [.., :right]) => [:left, :center]
+    (3, [.., :left]) => [:right, :left, :center]
+    (3, _) => [:left, :right, :center]
+    else => none
+  }
+}
+
+// The step toward a knot of `size` wraps. Any wraps can be finished by three more.
+fn step_toward(size: Int, wraps: [Region]) -> Text {
+  if wraps.is_empty() { return first_step }
+  to_go = size - wraps.size
+  if to_go > 3 {
+    return "Keep wrapping. That's {wraps.size} of the {size} wraps."
+  }
+
+  finish = exact_finish(wraps, to_go)
+    else return "This can't make a knot of {size} wraps. Untie, and try again."
+  finishing_step(finish)
 }
 
 // The wraps that a pattern still needs, or none if the tie has strayed from it.
@@ -52,6 +86,11 @@ fn pattern_step(pattern: Knot?, tie: Tie) -> Text? {
 }
 
 pub fn advice_for(attempt: Attempt, pattern: Knot? = none) -> Text {
+  advice_with(pattern_step(pattern, attempt.tie) else next_step(attempt.tie), attempt)
+}
+
+// Says what just happened, and then the next step unless the try is over.
+fn advice_with(step: Str, attempt: Attempt) -> Text {
   match attempt.ending() {
     some(:tied(_)) => return "It holds! Press to go on."
     some(:woken) => return "He's awake! Play dead, then press to try again."
@@ -59,7 +98,6 @@ pub fn advice_for(attempt: Attempt, pattern: Knot? = none) -> Text {
     none => {}
   }
 
-  step = pattern_step(pattern, attempt.tie) else next_step(attempt.tie)
   match attempt.last_move {
     some(:repeated(region)) => "Not the {region.name} twice! He stirs. {step}"
     some(:slipped) => "The tuck slips out! He stirs. {step}"
@@ -79,6 +117,7 @@ pub fn advice_during(evening: Evening) -> Text {
   match evening.verdict() {
     some([]) => "It pleases! Press for the next guest."
     some(_) => "It holds, but it doesn't please. Press to try again."
-    none => advice_for(evening.attempt)
+    none =>
+      advice_with(step_toward(evening.request().wraps, evening.attempt.tie.wraps), evening.attempt)
   }
 }

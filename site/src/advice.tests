@@ -1,5 +1,5 @@
 import ./catalog { knots_of_size }
-import ./helpers { attempt_after, hold, tap }
+import ./helpers { attempt_after, hold, tap, wraps_of }
 
 test "the advice leads to a tuck" {
   expect advice_for(attempt_after("C")) == "To finish, wrap each side and then the center."
@@ -42,6 +42,51 @@ test "the quickest finish makes a knot, and no knot that begins the same way is 
       finish = quickest_finish(whole.wraps[..done])
       expect knot.Knot.from_wraps(whole.wraps[..done] + finish) is not none
       expect done + finish.size <= whole.wraps.size
+    }
+  }
+}
+
+test "a guest's number of wraps decides when to finish, tuck or untie" {
+  for (size, code, step) in [
+    (7, "LR", "Keep wrapping. That's 2 of the 7 wraps."),
+    (7, "LRC", "Keep wrapping. That's 3 of the 7 wraps."),
+    (7, "LRCL", "To finish, wrap each side and then the center."),
+    (7, "LRCLRC", "This can't make a knot of 7 wraps. Untie, and try again."),
+    (7, "LRLRL", "To finish, wrap right and then center."),
+    (7, "LRLRLR", "Wrap the center, and a tuck will hold."),
+    (7, "LRLRLRC", "Now press and hold until the ring closes, to tuck."),
+    (6, "LRLRLC", "Now press and hold until the ring closes, to tuck."),
+    (6, "LRLRLR", "This can't make a knot of 6 wraps. Untie, and try again."),
+    (6, "LRLRLRC", "This can't make a knot of 6 wraps. Untie, and try again."),
+  ] {
+    expect step_toward(size, wraps_of(code)) == step
+  }
+
+  expect advice_for(attempt_after("LR", occasion: :opera))
+    == "Wrap the center, and a tuck will hold."
+}
+
+test "whatever has been wrapped, the step agrees with the list of knots of that size" {
+  set_time_limit(120s)
+  size = each(3..=9)
+  knots = knots_of_size(size)
+  var sequences: List<List<Region>> = [[]]
+  for done in 1..=min(size + 1, 9) {
+    sequences = sequences.flat_map(
+      wraps => Region.all.filter(region => wraps.last() != region).map(region => wraps + [region])
+    )
+    for wraps in sequences {
+      step = step_toward(size, wraps)
+      reachable = knots.filter(knot => done <= size and knot.wraps[..done] == wraps)
+      expect step.contains("Untie") == reachable.is_empty()
+      if reachable.is_empty() { continue }
+      expect step.contains("to tuck") == (done == size)
+      expect step.starts_with("Wrap the center") == (done == size - 1)
+      expect step.contains("each side") == (done == size - 3)
+      expect step.starts_with("Keep wrapping") == (done < size - 3)
+      if done == size - 2 {
+        expect step == "To finish, wrap {reachable[0].wraps[done].name} and then center."
+      }
     }
   }
 }

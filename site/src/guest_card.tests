@@ -1,4 +1,5 @@
 import test_tabs { BrowserTab, css, wait }
+import ./helpers { codes_up_to }
 import ./player {
   an_answer, announced, attend, clerks_knots, drawn_wraps, leave, next_try, open_game_with,
   please_everyone, reach_the_host, tie_knot, tuck, wrap,
@@ -248,4 +249,26 @@ test "a host whose classic has been worn says so, and can still be pleased" {
   next_try(tab)
   please_everyone(tab)
   expect tab.has_text(css(".advice"), "a gold medal!")
+}
+
+fn advice(tab: BrowserTab) -> Text { tab.texts(css(".advice"))[0] }
+
+test "the line under the stage goes by the guest's number of wraps, and Untie is only advice" {
+  set_time_limit(120s)
+  tab = open_game_with(codes_up_to(7))
+  attend(tab, :opera)
+  for _ in 0..100 {
+    if asked(tab).starts_with("7 wraps") { break }
+    leave(tab)
+    attend(tab, :opera)
+  }
+
+  wrap(tab, "LR")
+  expect advice(tab) == "Keep wrapping. That's 2 of the 7 wraps."
+  wrap(tab, "CLRCC")
+  expect advice(tab)
+    == "Not the center twice! He stirs. This can't make a knot of 7 wraps. Untie, and try again."
+  tuck(tab)
+  expect drawn_wraps(tab) == "LRCLRC" and tab.is_visible("Already collected")
+  expect tab.has_text(css(".refused"), "It has 6 wraps, not 7.")
 }
