@@ -1,10 +1,11 @@
 // The evening so far: the clock, the guest's request and the knots that have pleased.
 import icons { Icon }
+import ./attempt { stirs_to_wake }
 import ./career { classic_for }
 import ./cast { guests_at }
 import ./evening { Evening, guest_count }
 import ./game
-import ./knot { Knot }
+import ./knot { Knot, cloth_in }
 import ./pictures/cloth { Cloth, cloth_for }
 import ./pictures/knot_picture { Portrait }
 import ./wording { clock_face, complaint, terms_of }
@@ -22,6 +23,7 @@ pub view GuestCard(evening: Evening) {
   live verdict = evening.verdict()
   live worn = evening.worn
   live wraps = evening.attempt.tie.wraps
+  live stirs = evening.attempt.stirs
   live clock = clock_face(evening.seconds_left)
 
   <section class="guest-card" aria-label="This evening">
@@ -62,6 +64,11 @@ pub view GuestCard(evening: Evening) {
     <p class="so-far">
       "{@wraps.size.with_noun("wrap", "wraps")} so far "
       <b class="code">{@wraps.map(region => region.letter).join("")}</b>
+    </p>
+    <p class="readings">
+      <span>"Left " <b>"{cloth_in(@wraps, :left)} cm"</b></span>
+      <span>"Right " <b>"{cloth_in(@wraps, :right)} cm"</b></span>
+      <span class="stirs" class.alarmed={@stirs > 0}>"Stirs: {@stirs} of {stirs_to_wake}"</span>
     </p>
     <Worn knots={@worn} cloth={cloth_for(@occasion)}/>
   </section>
