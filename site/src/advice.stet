@@ -41,9 +41,28 @@ fn next_step(tie: Tie) -> Text {
   finishing_step(finish)
 }
 
+// Whether `finish` can follow `wraps` with no repeat, and end so that a tuck holds.
+spec fn can_finish(wraps: [Region], finish: [Region]) -> Bool {
+  all = wraps + finish
+  n = all.size
+  n >= 3
+    and all[n - 1] == :center
+    and all[n - 3..n - 1].has(:left)
+    and all[n - 3..n - 1].has(:right)
+    and every i in max(1, wraps.size)..n { all[i - 1] != all[i] }
+}
+
 // Just `count` more wraps after which a tuck would hold, or none if there are no such wraps.
 fn exact_finish(wraps: [Region], count: Int) -> List<Region>? {
   require count <= 3
+  claim if result is some(finish) { finish.size == count and can_finish(wraps, finish) }
+
+  // No knot that could still be made is given up.
+  claim every knot: Knot {
+    if count >= 0 and knot.wraps.size == wraps.size + count and knot.wraps[..wraps.size] == wraps {
+      result is not none
+    }
+  }
 
   match (count, wraps) {
     (0, [.., :left, :right, :center] | [.., :right, :left, :center]) => []

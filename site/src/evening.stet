@@ -22,6 +22,14 @@ pub table seconds_allowed(occasion: Occasion) -> F64 {
 // The request of the guest who comes once the knots in `worn` have pleased. The last guest asks for
 // the classic, unless it has been worn and so couldn't please. No other request needs the classic.
 fn next_request(occasion: Occasion, worn: [Knot], roll: Size) -> Request {
+  spec reserved = classic_for(occasion).knot()
+  claim result.can_be_met(worn) and result.wraps <= occasion.most_wraps
+  claim if worn.size < guest_count(occasion) - 1 {
+    any knot: Knot {
+      result.is_met_by(knot) and not worn.has(knot) and knot != reserved
+    }
+  }
+
   classic = classic_for(occasion)
   if worn.size == guest_count(occasion) - 1 and not worn.has(classic.knot()) {
     return request_for(classic)
@@ -57,6 +65,22 @@ pub type Evening {
       request.suits(@attempt.occasion)
     }
   }
+  // Only the last guest asks for a knot by name, and is then pleased by no other.
+  claim every i, request in @requests {
+    every wish in request.wishes {
+      if wish is :classic(classic) {
+        i == 2 + Int(@attempt.occasion)
+          and (i >= @worn.size or @worn[i].wraps == classic.knot().wraps)
+      }
+    }
+  }
+  // No letters are shown but those of the classic that the host is asking for.
+  claim if @spelled_out is some(classic) {
+    @requests.size == guest_count(@attempt.occasion)
+      and @requests[@requests.size - 1].wishes == [:classic(classic)]
+  }
+  // Every request fits the tie.
+  claim every request in @requests { request.wraps <= @attempt.occasion.most_wraps }
   // A guest who's waiting can be pleased.
   claim if @worn.size < @requests.size { @requests[@requests.size - 1].can_be_met(@worn) }
   // A guest who's pleased has the knot that did it on show.
@@ -79,6 +103,7 @@ pub fn Evening.new(occasion: Occasion, roll: Size) -> Evening {
   claim result.attempt.occasion == occasion and result.attempt.stirs == 0
   claim result.attempt.tie.wraps.is_empty() and result.worn.is_empty()
   claim result.seconds_left == seconds_allowed(occasion) and result.outcome() is none
+  claim result.spelled_out is none
 
   Evening {
     attempt: Attempt(occasion, is_resting: true),
@@ -150,6 +175,7 @@ pub fn Evening.cancel_press(edit self) {
 
 pub fn Evening.release(edit self) -> Move? {
   claim @requests == old @requests and @worn == old @worn and @seconds_left == old @seconds_left
+  claim @spelled_out == old @spelled_out
   claim if old @outcome() is not none { result is none and @outcome() == old @outcome() }
 
   if @outcome() is not none { @attempt.cancel_press() }
@@ -170,6 +196,15 @@ pub fn Evening.advance(edit self, seconds: F64, elapsed: F64, pace: F64 = 1.0) -
     @worn == old @worn + [knot]
   } else {
     @worn == old @worn
+  }
+
+  // The classic is spelled out just when another knot is offered for it.
+  claim if result is some(:tucked(knot))
+      and @requests[@requests.size - 1].wishes is [:classic(classic)]
+      and knot != classic.knot() {
+    @spelled_out == classic
+  } else {
+    @spelled_out == old @spelled_out
   }
 
   claim if result is some(:tucked(_)) {
@@ -215,7 +250,7 @@ fn run_down(seconds_left: F64, spent: F64) -> F64 {
 pub fn Evening.start_try(edit self, roll: Size) {
   claim if old @outcome() is not none { identical(self, old self) }
   claim @worn == old @worn and @seconds_left == old @seconds_left
-  claim @attempt.stirs == old @attempt.stirs
+  claim @attempt.stirs == old @attempt.stirs and @spelled_out == old @spelled_out
   claim if old @outcome() is none {
     @attempt.tie.wraps.is_empty() and @requests.size == @worn.size + 1
   }
