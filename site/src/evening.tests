@@ -1,3 +1,4 @@
+import ./cast { guests_at }
 import ./catalog { knots_of_size }
 import ./helpers { answers_to, knot_of, wraps_of }
 import ./knot { Region }
@@ -60,7 +61,7 @@ fn at_the_founder(second: Str = "CLRC") -> Evening {
 fn at_the_host(occasion: Occasion, rolls: [u32; 8]) -> Evening {
   var evening = Evening(occasion, rolls[0])
   for guest in 1..guest_count(occasion) {
-    expect evening.request().wishes.all(wish => wish is not :classic(_))
+    expect not evening.is_host() and evening.request().wishes.all(wish => wish is not :classic(_))
     answers = answers_to(evening.request(), evening.worn + [classic_for(occasion).knot()])
     tie(edit evening, answers[0].code())
     evening.start_try(rolls[guest])
@@ -219,15 +220,16 @@ test "the Founder asks for the Four-in-Hand, which earns gold with 50 s left" {
 
 test "each host asks for the occasion's classic, and takes no other knot" (rolls: [u32; 8]) {
   set_time_limit(120s)
-  (occasion, name, code) = each(
-    (Occasion.interview, "The Four-in-Hand", "LRLC"),
-    (Occasion.board_meeting, "The Pratt", "LCLRC"),
-    (Occasion.wedding, "The Half-Windsor", "LRCLRC"),
-    (Occasion.opera, "The St Andrew", "LRLCRLC"),
-    (Occasion.banquet, "The Windsor", "LCRLCRLC"),
-    (Occasion.coronation, "The Balthus", "LCRCLCRLC"),
+  (occasion, host, name, code) = each(
+    (Occasion.interview, "The Founder", "The Four-in-Hand", "LRLC"),
+    (Occasion.board_meeting, "The Chairwoman", "The Pratt", "LCLRC"),
+    (Occasion.wedding, "The Bride", "The Half-Windsor", "LRCLRC"),
+    (Occasion.opera, "The Soprano", "The St Andrew", "LRLCRLC"),
+    (Occasion.banquet, "The President", "The Windsor", "LCRLCRLC"),
+    (Occasion.coronation, "The Archbishop", "The Balthus", "LCRCLCRLC"),
   )
   var evening = at_the_host(occasion, rolls)
+  expect evening.is_host() and guests_at(occasion)[evening.guest()].name == host
   expect terms_of(evening.request()) == ["{code.size} wraps", name]
   expect answers_to(evening.request(), []) == [knot_of(code)]
   tie(edit evening, code)
