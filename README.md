@@ -85,8 +85,12 @@ These are proved for every sequence of wraps and presses. What's in the last col
 | Occasions are won in order, and a discovery never takes one away. The tie dreams of the first that isn't won, or else of the last. | career.stet | Ranks. |
 | The promotion that's due is the latest that has been won, unless it has been accepted. | career.stet | Keeping the count of those accepted, showing the one that's due, and its first second. |
 | An occasion can be attended just when it and all before it are won. | career.stet | The buttons, and the check as an evening begins. |
-| A request asks for the tie's most wraps or one fewer, with one wish, or two from the opera on. | request.stet, evening.stet | Telling two kinds of wish apart, and which requests come up. |
+| A random request asks for the tie's most wraps or one fewer, with one wish, or two from the opera on. | request.stet, evening.stet | Telling two kinds of wish apart, and which requests come up. |
 | A waiting guest's request is met by some knot that fits the evening's tie and hasn't pleased anyone. | request.stet, evening.stet | That the draw always has a knot left to describe. |
+| The last guest asks for the dress code's classic and its number of wraps, unless it has pleased someone already. Every other request is a random one, and no earlier guest needs the classic. | career.stet, evening.stet | Each classic's letters, and the "Host" mark. |
+| Only the last guest asks for a knot by name, and a guest who does is pleased by no other. | request.stet, evening.stet | Reading a classic's letters as wraps. |
+| The classic is spelled out just when another knot is tucked for a guest who asks for it, and then stays so. An evening begins with it hidden. | evening.stet | Showing the letters. |
+| With three wraps or fewer to go, a finish is found just when a knot of the asked number can still be made, and it has just that many wraps. | advice.stet | Counting the wraps to go, the advice before then, and the words. |
 | A tucked knot pleases just when it meets the whole request and hasn't pleased before. Otherwise its faults are just what's wrong with it, and the request stays. | request.stet, evening.stet | The stars, and the words for requests and faults. |
 | An evening's tries are tries like any other, all with the one occasion's tie. No stir or time is given back, and no time is taken between tries. | evening.stet | Passing presses and time on to the try. |
 | No knot is tucked once the clock has run out, and nothing is wrapped or tucked after an evening has ended. | evening.stet | How much time each frame takes off the clock, and when in a frame the ring closed. |
@@ -135,7 +139,9 @@ The tests run the code for sound, but nobody has listened to it. The test browse
 - A practice try that hasn't begun takes the longer tie as soon as it's earned in another tab. The announcement waits for the next try.
 - An evening's clock keeps real time. So under ten frames a second, when the swing slows down, the clock doesn't. It also runs while the book or the rules are being read.
 - The clock shows whole seconds, rounded up. A medal's announcement gives the time left in tenths, rounded down.
-- Each occasion has its own guests, who come in the same order with the same lines. A request is drawn by choosing a knot that hasn't pleased, and then wishes that it meets. Two wishes are of different kinds.
+- Each occasion has its own guests, who come in the same order with the same lines. A request is drawn by choosing a knot that hasn't pleased and isn't the host's classic, and then wishes that it meets. Two wishes are of different kinds. So nobody at the interview asks for four wraps that begin on the left, which only the Four-in-Hand could give.
+- A host who refuses a knot also gives its other faults, as any guest does. The book still shows every collected knot's letters, the classic's among them.
+- During an evening, the line under the stage counts the wraps until three are left to go, and then advises the finish.
 - A medal is announced when the player goes on from the last knot, by a press, Untie or Leave. Any other end is announced at once. Each announcement has a promotion's first second, but isn't shown again after a reload.
 - Untie after a guest is pleased goes on to the next guest. "Leave" doesn't ask first.
 - No other evening can be attended, and the closing story can't be read, until an evening is over.
