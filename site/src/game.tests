@@ -183,7 +183,11 @@ test "whatever a click moves out of the way, its second half doesn't press the s
     :collection_link => tab.hover("Collection: 1")
     :evenings_link => tab.hover("Evenings")
     :rules_link => tab.hover("Rules")
-    :beside_a_close_up => tab.point_at(css("dialog"), -200.0, 100.0)
+    :beside_a_close_up => {
+      // The dialog is centered in the window, which may put all of it below the stage.
+      rise = tab.bounding_box(css("dialog")).y - tab.bounding_box(css("#stage")).y
+      tab.point_at(css("dialog"), -200.0, 100.0 - rise)
+    }
   }
 
   // Only the third click is too late to be part of a double click.
