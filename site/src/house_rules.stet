@@ -29,7 +29,7 @@ pub view HouseRules() {
         "It gives the number of wraps and a wish, or two from the opera on. Three stars take 70% symmetry, and four take 90%. If your sides are equal, neither has more cloth."
       </Rule>
       <Rule title="Meet the host">
-        "The last guest is the host, who asks by name for the classic in the dress code. Offer any other knot, and the host spells it out. If it has already pleased someone that evening, the host makes an ordinary request."
+        "The last guest is the host, who asks by name for the classic in the dress code. Offer any other knot, and the host spells it out. If the classic has already pleased someone that evening, the host makes an ordinary request."
       </Rule>
       <Rule title="Watch the clock">
         "It runs during each try, at half speed with Slow swing, and stops between tries. A tuck counts only if its ring closes with time left."
