@@ -61,52 +61,69 @@ These must always hold:
 
 ## The rules
 
-These are proved for every sequence of wraps and presses. What's in the last column is only tested.
+The rules in the tables below are proved, for every sequence of wraps and presses. The proofs don't reach the following, which are only tested:
 
-| Rule | Where | Where the proof stops |
+- **Input and time:** turning keys, clicks and touches into presses, noticing an interruption, and measuring how long a press or a frame lasts.
+- **What the page shows:** its drawings, figures, words and buttons.
+- **Saving:** that each knot, medal and accepted promotion reaches the browser's storage, and comes back from it.
+- **The game's own numbers:** the ties' lengths, the dress codes, the clocks, each classic's letters, and the symmetry that each star takes.
+
+The last column has anything else about a rule that's only tested.
+
+### Wraps and presses
+
+| Proved | Where | Only tested |
 |-|-|-|
 | The same region is never wrapped twice in a row. Any other wrap is taken if it leaves 20 cm of tail, and one that's refused leaves the tie as it was. | tie.stet | |
 | A tuck holds exactly when the last three wraps are one side, the other side and the center. | knot.stet, tie.stet | |
-| Wraps begin over and take turns. The first uses 6 cm, and each uses 2 cm more than the last. | knot.stet | Drawing them so. |
-| The knot and the tail together keep the tie's length. Each occasion's tie has room for just the wraps that it promises, and the count of wraps left is exact. | tie.stet, attempt.stet | The six lengths, and the advice that uses the count. |
-| The end aims left or right just when it's more than 20° to that side, which is where the fan's slices meet. | swing.stet, attempt.stet | The swing's path and speed, and drawing the end and the lit slice at their angles. |
-| A short press wraps the region that it was aimed at, unless that's a repeat or there's no cloth. The end stays still during a press or a rest. | attempt.stet | Turning keys, clicks and touches into presses. |
-| A press that lasts 0.55 s tries the tuck once. That gives the knot that was wrapped if it can hold, and otherwise slips. | attempt.stet | Measuring the time, by frames and by the press's own events. |
-| No frame counts more time toward a press than has passed since the press began. | game.stet | Noting when it began, and what's added as it's let go. |
-| A canceled press does nothing, and nor does a short one that begins in the 0.4 s rest after a move. | attempt.stet | Noticing an interruption. |
-| In a try that opens with a rest, a short press that begins in the first 0.4 s neither wraps nor stirs. | attempt.stet | Which tries open with one. |
+| Wraps go over and under in turn, beginning with over. The first uses 6 cm, and each uses 2 cm more than the last. | knot.stet | |
+| The knot and the tail together keep the tie's length. Each occasion's tie has room for just the wraps that it promises, and the count of wraps left is exact. | tie.stet, attempt.stet | |
+| The end aims left or right just when it's more than 20° to that side. Otherwise it aims at the center. | swing.stet, attempt.stet | The swing's path and speed. |
+| A short press wraps the region that it was aimed at, unless that's a repeat or there's no cloth. The end stays still during a press, and for the 0.4 s rest after a move. | attempt.stet | |
+| A press that lasts 0.55 s tries the tuck once. That gives the knot that was wrapped if it can hold, and otherwise slips. | attempt.stet | |
+| No frame adds more time to a press than has passed since the press began. | game.stet | The time that's added as it's let go. |
+| A canceled press does nothing. Nor does a short one that begins in a rest, whether that follows a move or opens a try. | attempt.stet | Which tries open with a rest. |
 | A repeat or a slipped tuck adds one stir, and nothing else in a try changes the count. | attempt.stet | |
 | A try ends just when a tuck holds, at the third stir, or when the cloth runs out and no tuck would hold. No wrap or tuck follows. | attempt.stet | Starting the next try. |
-| Working out a move never panics or hangs. | attempt.stet | The rest of the page. |
-| Identical wrap sequences are one discovery. Any other is added, and adding loses none. Joining two collections gives just the knots of both. | collection.stet | Saving, and noticing that a save has lost knots. |
-| The page records a knot only once a tuck has made it, and none that a tuck makes is too long for a save. | app.stet, attempt.stet | That every tuck reaches the save, that nothing else writes to it, and that the knots that are put back come from the spare. |
-| Symmetry is the cloth wrapped on the lighter side as a percentage of that on the heavier, rounded down. Each side's total is the sum of its wraps. | knot.stet | The stars and the words for it. |
-| A dress code is met just when all its demands are: enough knots, the classic, and enough symmetry in a knot that fills the tie. "Your best" is the highest of that size. | career.stet | The figures in the table above, and spelling a knot's wraps to recognize the classic. |
+| Working out a wrap or a tuck never crashes or hangs. | attempt.stet | That the rest of the game doesn't. |
+| No tune begins while the sound is off. | sound.stet, app.stet | |
+
+### The collection and promotions
+
+| Proved | Where | Only tested |
+|-|-|-|
+| Identical wrap sequences are one discovery. Any other is added, and adding loses none. Joining two collections gives just the knots of both. | collection.stet | |
+| The page records a knot only once a tuck has made it, and no such knot is too long to be read back from a save. | app.stet, attempt.stet | That nothing else writes to the save, except to put lost knots back. |
+| Symmetry is the cloth wrapped on the lighter side as a percentage of that on the heavier, rounded down. | knot.stet | |
+| A dress code is met just when all its demands are: enough knots, the classic, and enough symmetry with the given number of wraps. "Your best" is the highest with that number. | career.stet | Recognizing the classic by its letters. |
 | Occasions are won in order, and a discovery never takes one away. The tie dreams of the first that isn't won, or else of the last. | career.stet | Ranks. |
-| The promotion that's due is the latest that has been won, unless it has been accepted. | career.stet | Keeping the count of those accepted, showing the one that's due, and its first second. |
-| An occasion can be attended just when it and all before it are won. | career.stet | The buttons, and the check as an evening begins. |
-| A random request asks for the tie's most wraps or one fewer, with one wish, or two from the opera on. | request.stet, evening.stet | Telling two kinds of wish apart, and which requests come up. |
-| A waiting guest's request is met by some knot that fits the evening's tie and hasn't pleased anyone. | request.stet, evening.stet | That the draw always has a knot left to describe. |
-| The last guest asks for the dress code's classic and its number of wraps, unless it has pleased someone already. Every other request is a random one, and no earlier guest needs the classic. | career.stet, evening.stet | Each classic's letters, and the "Host" mark. |
-| Only the last guest asks for a knot by name, and a guest who does is pleased by no other. | request.stet, evening.stet | Reading a classic's letters as wraps. |
-| The classic is spelled out just when another knot is tucked for a guest who asks for it, and then stays so. An evening begins with it hidden. | evening.stet | Showing the letters. |
-| With three wraps or fewer to go, a finish is found just when a knot of the asked number can still be made, and it has just that many wraps. | advice.stet | Counting the wraps to go, the advice before then, and the words. |
-| A tucked knot pleases just when it meets the whole request and hasn't pleased before. Otherwise its faults are just what's wrong with it, and the request stays. | request.stet, evening.stet | The stars, and the words for requests and faults. |
-| An evening's tries are tries like any other, all with the one occasion's tie. No stir or time is given back, and no time is taken between tries. | evening.stet | Passing presses and time on to the try. |
-| No knot is tucked once the clock has run out, and nothing is wrapped or tucked after an evening has ended. | evening.stet | How much time each frame takes off the clock, and when in a frame the ring closed. |
-| A medal is earned just when every guest has been pleased, each by a different knot, which takes time left and under three stirs. Gold takes half the time and no stir, and silver a quarter. | evening.stet, medal.stet | The six times. |
-| Adding a medal or joining two sets keeps the better at each occasion. The save that an evening makes has its medal or a better one, and lowers none that the page shows. | medal.stet, cabinet.stet | That the last tuck leads to that save, putting lost medals back, and the storage itself. |
-| No tune is begun while the sound is off. One that has begun plays out. | sound.stet, app.stet | The button. |
+| The promotion that's due is the latest that has been won, unless it has been accepted. | career.stet | Announcing it. |
 
-The proofs in app.stet, cabinet.stet, game.stet and sound.stet rely on Stet's experimental model of a page. Those about symmetry, occasions, requests and evenings are for calls that return. The rules about presses hold during an evening until it ends.
+### Evenings
 
-These are only tested too:
+| Proved | Where | Only tested |
+|-|-|-|
+| An occasion can be attended just when it and all before it are won. | career.stet | That "Attend" goes by this. |
+| Every try uses the occasion's own tie, with the same rules for repeats, tucks and length. No stir or time is given back, and no time is taken between tries. | evening.stet | That presses work as they do in practice, and that the clock runs during a try. |
+| A random request asks for the tie's most wraps or one fewer, with one wish, or two from the opera on. | request.stet, evening.stet | That two wishes differ in kind, and which requests come up. |
+| A waiting guest's request is met by some knot that fits the evening's tie and hasn't pleased anyone. | request.stet, evening.stet | That the game never runs out of requests. |
+| Only the last guest can ask for a knot by name, and a guest who does is pleased by no other. Every earlier guest makes a random request, and so does a host whose classic has already pleased. | request.stet, evening.stet | That any other host does ask for the dress code's classic, and that no earlier guest needs it. |
+| The classic's letters are hidden as an evening begins. They're given just when its host is offered another knot, and then stay. | evening.stet | |
+| A tucked knot pleases just when it meets the whole request and hasn't pleased before. Otherwise the request stays. | request.stet, evening.stet | |
+| Checking a knot against a request finds all that's wrong with it, and nothing else. | request.stet | That the guest's complaints are the ones that were found. |
+| With three wraps or fewer to go, the advice finds a way to finish at the number that's asked for, whenever there is one. It never finds one that wouldn't work. | advice.stet | Counting the wraps to go, and all other advice. |
+| No knot is tucked once the clock has run out, and no wrap or tuck counts after an evening has ended. | evening.stet | Which came first, if the ring closes in the clock's last frame. |
+| A medal is earned just when every guest has been pleased, each by a different knot, with time left and under three stirs. Gold needs half the time left and no stir, and silver a quarter left. | evening.stet, medal.stet | |
+| Each occasion keeps its better medal. What an evening saves has its medal or a better one, and lowers none that the page shows. | medal.stet, cabinet.stet | Which medal counts as better: gold, then silver, then bronze, then none. |
+
+The proofs in app.stet, cabinet.stet, game.stet and sound.stet rely on Stet's experimental model of a page. Those about symmetry, occasions, requests and evenings assume that the code doesn't crash or hang.
+
+### Also only tested
 
 - Each dress code can be met with its own tie.
 - Gold can be earned at every occasion, by a player who never hesitates.
 - Holding back guides and promotions during an evening, its announcements, and the closing story.
 - There are 254 knots, and each has a name of its own.
-- The figures, advice and drawings that the page shows.
 - Saving the collection and the medals, with two tabs, a damaged save, full storage or a killed browser. For the last, the tests undo the writes that a kill can undo.
 - The book's fullest page adds little to the cost of a frame. test/swing_speed.py times that in Chromium. After `stet build`, `SITE=site/tmp/site test/swing_speed.py --rates` gives the frame rates with the processor slowed six times.
 
