@@ -24,10 +24,6 @@ It's HTML and SVG, written in Stet, whose pages are experimental. It has only be
     stet prove --thorough
     stet test --thorough --scripts
 
-## An open question
-
-What should the host ask for when the classic has already pleased an earlier guest? Every request has to be one that an unworn knot can meet, so for now that host says why not, and makes a random request. It's always the player's choice, since no earlier guest asks for what only the classic could give. The other ways are for earlier guests to refuse the classic, or for the host to accept a worn one, and each would change a rule.
-
 ## Evenings out
 
 You can attend any occasion that you've won, as often as you like, in that occasion's own tie.
@@ -42,7 +38,7 @@ You can attend any occasion that you've won, as often as you like, in that occas
 | Coronation | 8 | 6:00 | 8 or 9 | 2 |
 
 - **Guests** come one at a time, and each but the last has a request drawn at random, as in the table. A wish is for the region to begin in, the exact number of center wraps, the side with more cloth, or at least three or four stars.
-- **The host** is the last guest, and asks for the classic in the occasion's dress code, by its name and its number of wraps. Offered any other knot, the host spells out its letters, which then stay with the request. If the classic has already pleased someone that evening, the host makes a random request instead (see the open question above).
+- **The host** is the last guest, and asks for the classic in the occasion's dress code, by its name and its number of wraps. Offered any other knot, the host spells out its letters, which then stay with the request. If the classic has already pleased someone that evening, the host says so, and makes a random request instead.
 - **A knot pleases** if it meets the whole request and hasn't pleased anyone that evening. Otherwise the guest says all that's wrong, and waits. It's collected either way.
 - **The clock** runs throughout each try, and stops between tries and while the tab is hidden. "Slow swing" halves its speed. A tuck counts only if its ring closes with time left.
 - **The line under the stage** advises finishing or tucking only at the number of wraps that's asked for, and Untie once no knot of that number can be made. It gives no help with wishes or the classic.
