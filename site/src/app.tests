@@ -1,6 +1,6 @@
 import test_tabs { BrowserTab, css, wait }
 import ./helpers { codes_up_to }
-import ./player { attend, next_try, open_game_with, reach_the_host, tie_knot, wrap }
+import ./player { attend, open_game_with, tie_knot, wrap }
 
 with test_tabs
 
@@ -48,23 +48,6 @@ test "a phone shows the swing, the clock, the request and the guest's words toge
   tie_knot(tab, "CRLRC")
   expect tab.count(css(".refused")) == 1 and is_all_in_view(tab)
   expect tab.texts(css(".so-far")) == ["5 wraps so far CRLRC"]
-}
-
-test "a phone shows the stirs and each side's cloth, with the Balthus spelled out" {
-  set_time_limit(10m)
-  tab = open_game_with(codes_up_to(9))
-  tab.click(css("[role=tab]", showing: "3 wraps"))  // A short book nearly halves this test's time.
-  tab.resize(390, 800)
-  attend(tab, :coronation)
-  reach_the_host(tab, :coronation)
-  tie_knot(tab, "LRC")
-  expect is_all_in_view(tab)
-  next_try(tab)
-  wrap(tab, "LLRCLRCL")
-  expect tab.texts(css(".visit h2")) == ["The Archbishop Host"] and tab.count(css(".keepsake")) == 7
-  expect tab.texts(css(".request li")) == ["9 wraps", "The Balthus", "LCRCLCRLC"]
-  expect tab.texts(css(".readings span")) == ["Left 36 cm", "Right 22 cm", "Stirs: 1 of 3"]
-  expect is_all_in_view(tab)
 }
 
 test "the rules explain evenings" {

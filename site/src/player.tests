@@ -5,7 +5,7 @@ import ./career { Occasion, classic_for }
 import ./catalog { Classic }
 import ./evening { guest_count }
 import ./helpers { answers_to, collection_of, knot_of, wraps_of }
-import ./knot { Region }
+import ./knot { Knot, Region }
 import ./request { Request, Wish }
 
 pub fn open_game() -> BrowserTab { load(open_blank_tab()) }
@@ -106,13 +106,19 @@ fn read_wish(term: Str) -> Wish {
   if term.starts_with("Begin") { :begins(region) } else { :heavier(region) }
 }
 
+pub fn shown_request(tab: BrowserTab) -> Request {
+  terms = tab.texts(css(".request li:not(.code)"))
+  Request { wraps: number_in(terms[0]), wishes: terms[1..].map(term => read_wish(term)) }
+}
+
+pub fn shown_worn(tab: BrowserTab) -> List<Knot> {
+  tab.texts(css(".worn .code")).map(code => knot_of(code))
+}
+
 // A knot that would please the guest, going only by what the page shows. It's none of those in
 // `sparing`.
 pub fn an_answer(tab: BrowserTab, sparing: Str = "") -> Text {
-  terms = tab.texts(css(".request li:not(.code)"))
-  request = Request { wraps: number_in(terms[0]), wishes: terms[1..].map(term => read_wish(term)) }
-  worn = tab.texts(css(".worn .code")).map(code => knot_of(code))
-  answers_to(request, worn + collection_of(sparing).knots)[0].code()
+  answers_to(shown_request(tab), shown_worn(tab) + collection_of(sparing).knots)[0].code()
 }
 
 // Pleases each guest who's left, and stops with the last knot on show.
