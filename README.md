@@ -42,7 +42,7 @@ You can attend any occasion that you've won, as often as you like, in that occas
 - **A knot pleases** if it meets the whole request and hasn't pleased anyone that evening. Otherwise the guest says all that's wrong, and waits. It's collected either way.
 - **The clock** runs throughout each try, and stops between tries and while the tab is hidden. "Slow swing" halves its speed. A tuck counts only if its ring closes with time left.
 - **The line under the stage** advises finishing or tucking only at the number of wraps that's asked for, and Untie once no knot of that number can be made. It gives no help with wishes or the classic.
-- **On a phone,** the guest's card also shows the wraps so far, the stirs and each side's cloth.
+- **The window** can be as small as 360 by 600 px, or 660 by 340. In any that's at least one of those, an evening shows the swing, Untie, the clock, the whole request, the guest's reply, the stirs and each side's cloth together, with no scrolling.
 - **Stirs** last all evening, and there's no "Guide me". A promotion's announcement and its tie wait until the evening is over.
 - **Pleasing the last guest** earns gold with half the time left and no stir, or else silver with a quarter left, or else bronze. The third stir, the clock or "Leave" ends the evening with no medal, and a reload drops it.
 - **Each occasion's best medal** is saved as it's earned. Six golds earn a closing story.
@@ -50,6 +50,7 @@ You can attend any occasion that you've won, as often as you like, in that occas
 These must always hold:
 
 - Every request can be met, with that evening's tie, by a knot that hasn't pleased anyone that evening.
+- In a window of those sizes, only the player's own scrolling or a dialog hides the request or the clock.
 - A medal is earned only by pleasing every guest in time, and is never lost or lowered.
 - The rules of wrapping, tucking, length and discovery hold during an evening too.
 - A guest who asks for a classic is pleased by no other knot.
@@ -119,6 +120,7 @@ The proofs in app.stet, cabinet.stet, game.stet and sound.stet rely on Stet's ex
 - Each dress code can be met with its own tie.
 - Gold can be earned at every occasion, by a player who never hesitates.
 - Holding back guides and promotions during an evening, its announcements, and the closing story.
+- That an evening fits the window, in Chromium with its usual size of text.
 - There are 254 knots, and each has a name of its own.
 - Saving the collection and the medals, with two tabs, a damaged save, full storage or a killed browser. For the last, the tests undo the writes that a kill can undo.
 - The book's fullest page adds little to the cost of a frame. test/swing_speed.py times that in Chromium. After `stet build`, `SITE=site/tmp/site test/swing_speed.py --rates` gives the frame rates with the processor slowed six times.
@@ -153,6 +155,8 @@ The tests run the code for sound, but nobody has listened to it. The test browse
 - An evening's clock keeps real time. So under ten frames a second, when the swing slows down, the clock doesn't. It also runs while the book or the rules are being read.
 - The clock shows whole seconds, rounded up. A medal's announcement gives the time left in tenths, rounded down.
 - Each occasion has its own guests, who come in the same order with the same lines. A request is drawn by choosing a knot that hasn't pleased and isn't the host's classic, and then wishes that it meets. Two wishes are of different kinds. So nobody at the interview asks for four wraps that begin on the left, which only the Four-in-Hand could give.
+- During an evening in a window under 860 px wide or 600 px high, the stage shrinks to fit, and the title, links and options go below it and the cards. Under 860 px wide or 800 px high, the guest's card also shows the wraps so far, the stirs and each side's cloth.
+- During an evening, a warning of a damaged save goes below the stage and the cards, and the notice of a failed save goes to the window's top left corner.
 - A host who refuses a knot also gives its other faults, as any guest does. The book still shows every collected knot's letters, the classic's among them.
 - During an evening, the line under the stage counts the wraps until three are left to go, and then advises the finish.
 - A medal is announced when the player goes on from the last knot, by a press, Untie or Leave. Any other end is announced at once. Each announcement has a promotion's first second, but isn't shown again after a reload.

@@ -33,9 +33,13 @@ claim never uses Medals.add except [cabinet.record, Medals.joined_with]
 claim never uses sound.pluck except [sound.play]
 
 view Page() {
-  <main on.keydown={press_key(event)} on.keyup={game.release(:key(event.code), event.time_stamp)}>
+  <main
+    class.out={game.is_out}
+    on.keydown={press_key(event)}
+    on.keyup={game.release(:key(event.code), event.time_stamp)}
+  >
     <Weaves/>
-    <header id="top" class="masthead">
+    <header class="masthead">
       <h1>"The Ambitious Necktie"</h1>
       <p class="rank">"Rank: " <b>{rank_of(progress.found)}</b></p>
       <a href="#collection" on.click={game.ignore_second_click()}>

@@ -166,7 +166,7 @@ pub fn attend(occasion: Occasion, at_ms: F64) {
   @knew_the_story = cabinet.is_all_gold
   @evening = Evening(occasion, roll())
   Window.focus("stage")
-  Window.scroll_to("top")
+  Window.scroll("html", 0, 0)
 }
 
 pub fn leave() {
@@ -198,7 +198,7 @@ pub fn go_home() {
 pub fn follow(knot: Knot) {
   @chosen_pattern = knot
   start_over()
-  Window.scroll_to("top")
+  Window.scroll("html", 0, 0)
 }
 
 pub fn drop_pattern() {

@@ -13,7 +13,7 @@
 }
 .stage:focus-visible { outline: 2px solid var(--faint); outline-offset: 0; }
 
-.stage svg { display: block; height: auto; max-height: max(260px, 100svh - 170px); width: 100%; }
+.stage svg { display: block; height: auto; max-height: var(--stage-height, max(260px, 100svh - 170px)); width: 100%; }
 
 .theater { align-self: start; background: var(--panel); border-radius: 14px; }
 .prompt { align-items: center; display: flex; gap: 12px; min-height: 68px; padding: 4px 18px; }
@@ -35,6 +35,13 @@
 }
 @media (max-height: 640px) {
   .proscenium .result { grid-template-columns: 112px 1fr; rotate: none; width: auto; }
+}
+
+/* An evening in a small window, as in style.css. */
+@media (width < 860px), (height < 600px) {
+  :global(.out) .prompt { gap: 8px; padding-inline: 10px; }
+  :global(.out) .advice { font-size: 1rem; }
+  :global(.out) .proscenium .result { grid-template-columns: 84px 1fr; rotate: none; width: auto; }
 }
 
 @keyframes deal { from { opacity: 0; scale: 0.7; } }
