@@ -45,10 +45,10 @@ fn click_at(tab: BrowserTab, spot: Spot, pointer: Pointer = :mouse) {
   }
 }
 
-fn double_click_at(tab: BrowserTab, spot: Spot, pointer: Pointer = :mouse) {
-  click_at(tab, spot, pointer: pointer)
-  wait(120ms)
-  click_at(tab, spot, pointer: pointer)
+// Two separate clicks wouldn't have a double click's count.
+fn double_click_at(tab: BrowserTab, spot: Spot) {
+  tab.point_at(css("html"), spot.x, spot.y + scrolled(tab))
+  tab.double_click(css("html"))
 }
 
 test "after a double click on Attend, Space wraps, although Leave came up under the pointer" {
@@ -120,4 +120,58 @@ test "a tile that's reached by Tab keeps its keys" {
   expect tab.is_focused("The Oriental")
   tab.press("space")
   expect tab.is_visible("Discovery no. 3") and drawn_wraps(tab) == ""
+}
+
+// All that a click can give the focus to, or land on in place of that.
+const clickable = "a, button:not(#stage), [tabindex]:not(main), h1, #rules"
+
+// Starts over with a guide or an evening, and clicks near a corner of one of the things that can be
+// clicked. Gives false if there aren't that many.
+fn click_one(tab: BrowserTab, index: Int, pointer: Pointer, is_out: Bool) -> Bool {
+  tab.visit("/")
+  tab.click(if is_out { "Attend The Job Interview" } else { "Guide me through RLC" })
+  wait(600ms)
+  box = tab.bounding_boxes(css(clickable)).get(index) else return false
+  scroll_down(tab, max(0.0, box.y - 400.0))
+  click_at(tab, Spot { x: box.x + 8.0, y: box.y + 6.0 - scrolled(tab) }, pointer: pointer)
+  true
+}
+
+test "whatever is clicked or tapped, the page stays put under Space and Enter, which work the tie" {
+  set_time_limit(5m)
+  (pointer, is_out, key) = each(
+    (Pointer.mouse, false, "space"),
+    (Pointer.mouse, true, "enter"),
+    (Pointer.finger, true, "space"),
+  )
+  tab = open_game_with(clerks_knots)
+  var index = 0
+  while click_one(tab, index, pointer, is_out) {
+    wait(200ms)
+    if tab.count(css("dialog")) > 0 { tab.press("escape") }
+    scroll_down(tab, -scrolled(tab))
+    tab.press(key)
+    expect (index, drawn_wraps(tab).size, tab.count(css("dialog")), scrolled(tab))
+      == (index, 1, 0, 0.0)
+    index += 1
+  }
+
+  expect index >= 20
+}
+
+test "a click takes the keys back from a control that was reached by the keyboard" {
+  set_time_limit(120s)
+  tab = open_game_with(clerks_knots)
+  tile = "The Oriental"
+  if each(false, true) {
+    tab.press_in(tile, "enter")
+    tab.click("Close")
+  } else {
+    tab.press_in(css("[role=tabpanel]"), "shift")
+    tab.right_click(tile)
+  }
+
+  scroll_down(tab, -scrolled(tab))
+  wrap(tab, "L")
+  expect drawn_wraps(tab) == "L" and tab.count(css("dialog")) == 0
 }
