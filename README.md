@@ -140,7 +140,7 @@ The tests run the code for sound, but nobody has listened to it. The test browse
 - The stage ignores the pointer for 0.4 s after the Collection, Evenings or Rules link is followed, or a knot's close-up or the reread closing story is closed, since those can leave it under the second half of a double click.
 - Under ten frames a second, the swing, the rest and the ring slow down. A press of 0.55 s still tries the tuck, at the latest when it's let go.
 - Space and Enter are left to the browser once two thirds of the stage have been scrolled away.
-- A click on one of the book's tabs leaves the focus nowhere and the page where it is, so Space still wraps while the stage shows. A tab that's reached by the keyboard keeps its keys.
+- After a click or a tap anywhere, Space and Enter work the tie, so long as no dialog is open. The click leaves the focus on the stage or nowhere, and doesn't scroll the page to do so. A control that's reached by the keyboard keeps its keys, and gets them back after a dialog that's opened and closed by the keyboard.
 - Space or Enter that goes down with Ctrl, Alt or Meta held is left to the browser, and neither presses nor accepts a promotion. A press that has begun ends when its key comes up, whatever is held by then.
 - A reload keeps the collection, and drops the knot in progress.
 - Each tuck also saves a spare of the collection, which outlasts a crash, and knots that the save loses are put back from it. So starting afresh takes clearing all of the site's data.
@@ -171,7 +171,7 @@ The tests run the code for sound, but nobody has listened to it. The test browse
 It's in site/src, with each file's tests and styles beside it.
 
 - **Rules,** with no vars or views: knot, tie, swing, attempt, catalog, collection, career, request, evening, medal, cast, wording and advice.
-- **State:** game, progress, cabinet, options and sound.
+- **State:** game, clicks, progress, cabinet, options and sound.
 - **Views:** app, stage, workbench, invitation, guest_card, evenings, announcement, promotion, farewell, closing_story, knot_card, book and house_rules. The SVG scenes are in pictures/.
 
 It uses Stet's look, icons, dialog and tabs. It leaves out shortcuts, which hears a key go down but not come up, and so can't tell a long press. It also leaves out toasts, since the news belongs on the stage where the player is looking, and tooltips, since every control has a label that shows.

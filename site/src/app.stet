@@ -2,6 +2,7 @@ import ./attempt { Attempt }
 import ./book { Book }
 import ./cabinet
 import ./career { rank_of }
+import ./clicks
 import ./closing_story { ClosingStory }
 import ./collection { Collection }
 import ./evenings { Evenings }

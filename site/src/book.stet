@@ -1,5 +1,4 @@
 // The collection, with a page for each number of wraps and a place for every knot.
-import browser
 import icons { Icon }
 import widgets/dialog
 import widgets/tabs
@@ -35,9 +34,6 @@ pub view Book() {
       items={sizes}
       selected={@open_size}
       on.select={@open_size = value}
-      // Someone who used the mouse expects the next Space to wrap. Giving the focus to the stage
-      // would scroll away from the tiles.
-      on.pointerup={document.active_element?.blur()}
     >
       view label(size) {
         if size > @most_wraps { <Icon name={icons.lock}/> }
