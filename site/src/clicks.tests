@@ -1,7 +1,9 @@
 import test_tabs { BrowserTab, css, wait }
 import ./helpers { codes_up_to }
+import ./knot { Region }
 import ./player {
-  announced, attend, clerks_knots, drawn_wraps, leave, open_game_with, wait_for_swing, wrap,
+  announced, attend, clerks_knots, drawn_wraps, leave, open_game, open_game_with, wait_for_swing,
+  wrap,
 }
 
 with test_tabs
@@ -174,4 +176,25 @@ test "a click takes the keys back from a control that was reached by the keyboar
   scroll_down(tab, -scrolled(tab))
   wrap(tab, "L")
   expect drawn_wraps(tab) == "L" and tab.count(css("dialog")) == 0
+}
+
+test "a double tap on Stop guiding leaves the knot alone, although the stage comes up under it" {
+  set_time_limit(120s)
+  region = each(Region.left, Region.right)
+  tab = open_game()
+  tab.resize(390, 800)
+  tab.tap(css(".invitation button"))
+  wait(500ms)
+  wrap(tab, "L")
+  scroll_down(tab, 300.0)
+  spot = middle_of(tab, "Stop guiding")
+  wait_for_swing(tab, :center)
+  wait_for_swing(tab, region)
+  click_at(tab, spot, pointer: :finger)
+  wait(120ms)
+  stage = tab.bounding_box(css("#stage"))
+  expect stage.y < spot.y < stage.y + stage.height
+  click_at(tab, spot, pointer: :finger)
+  expect drawn_wraps(tab) == "L" and tab.is_visible("Stirs: 0 of 3")
+  expect not tab.is_visible("Stop guiding")
 }
