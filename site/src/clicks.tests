@@ -2,8 +2,8 @@ import test_tabs { BrowserTab, css, wait }
 import ./helpers { codes_up_to }
 import ./knot { Region }
 import ./player {
-  announced, attend, clerks_knots, drawn_wraps, leave, open_game, open_game_with, wait_for_swing,
-  wrap,
+  announced, attend, clerks_knots, drawn_wraps, leave, next_try, open_game, tie_knot,
+  open_game_with, wait_for_swing, wrap,
 }
 
 with test_tabs
@@ -197,4 +197,70 @@ test "a double tap on Stop guiding leaves the knot alone, although the stage com
   click_at(tab, spot, pointer: :finger)
   expect drawn_wraps(tab) == "L" and tab.is_visible("Stirs: 0 of 3")
   expect not tab.is_visible("Stop guiding")
+}
+
+test "whatever is clicked or tapped, a second half that lands on the stage does nothing" {
+  set_time_limit(5m)
+  pointer = each(Pointer.all)
+  tab = open_game_with(clerks_knots)
+  var index = 0
+  while click_one(tab, index, pointer, false) {
+    wait(120ms)
+    if tab.count(css("dialog")) == 0 {
+      if pointer == :mouse { tab.click(css("#stage")) } else { tab.tap(css("#stage")) }
+    }
+
+    expect (index, drawn_wraps(tab)) == (index, "")
+    index += 1
+  }
+
+  expect index >= 20
+}
+
+test "a double tap on a notice's Dismiss doesn't press the stage that's under it" {
+  set_time_limit(120s)
+  tab = open_game()
+  tab.resize(800, 360)
+  tab.set_storage_full(true)
+  tie_knot(tab, "LRC")
+  next_try(tab)
+  wrap(tab, "L")
+  spot = middle_of(tab, "Dismiss")
+  expect tab.bounding_box("Dismiss").overlaps(tab.bounding_box(css("#stage")))
+  for _ in 0..2 {
+    click_at(tab, spot, pointer: :finger)
+    wait(120ms)
+  }
+
+  expect drawn_wraps(tab) == "L"
+    and tab.is_visible("Stirs: 0 of 3")
+    and not tab.is_visible("Dismiss")
+}
+
+test "a double click on the stage does what its first half does, even if that's nothing" {
+  // The wrap's rest ends after 0.4 s, so the last two of these have a half on each side of that.
+  (delay, stirs) = each((420ms, 1), (100ms, 0), (300ms, 0), (380ms, 0))
+  tab = open_game()
+  tab.set_frame_rate(60)
+  tab.press("space")
+  wait(delay)
+  for _ in 0..2 {
+    tab.click(css("#stage"))
+    wait(120ms)
+  }
+
+  expect drawn_wraps(tab) == "C" and tab.is_visible("Stirs: {stirs} of 3")
+}
+
+test "a long press straight after a click on the stage still tucks" {
+  tab = open_game()
+  wrap(tab, "LR")
+  wait_for_swing(tab, :center)
+  tab.click(css("#stage"))
+  wait(120ms)
+  tab.hover(css("#stage"))
+  tab.pointer_down()
+  wait(700ms)
+  tab.pointer_up()
+  expect tab.is_visible("New discovery!")
 }
