@@ -137,7 +137,7 @@ The tests run the code for sound, but nobody has listened to it. The test browse
 - The swing stops while a press lasts, and for 0.4 s after each move. A short press in that rest is ignored, so a double click isn't a repeat.
 - A try that the player starts, by going on, Untie, "Guide me", accepting a promotion, or beginning or ending an evening, opens with the same rest. The first try after the page opens has none.
 - "Guide me" unties a knot in progress without asking.
-- The stage ignores the pointer for 0.4 s after the Collection, Evenings or Rules link is followed, or a knot's close-up or the reread closing story is closed, since those can leave it under the second half of a double click.
+- The second half of a double click never wraps the tie, stirs the owner or changes what the next Space does. The stage ignores the pointer for 0.4 s after a click anywhere else. Of two clicks on the stage itself within 0.4 s, the second does nothing unless it's held for a tuck. A third in the same run is an ordinary press.
 - Under ten frames a second, the swing, the rest and the ring slow down. A press of 0.55 s still tries the tuck, at the latest when it's let go.
 - Space and Enter are left to the browser once two thirds of the stage have been scrolled away.
 - After a click or a tap anywhere, Space and Enter work the tie, so long as no dialog is open. The click leaves the focus on the stage or nowhere, and doesn't scroll the page to do so. A control that's reached by the keyboard keeps its keys, and gets them back after a dialog that's opened and closed by the keyboard.

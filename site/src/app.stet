@@ -2,7 +2,6 @@ import ./attempt { Attempt }
 import ./book { Book }
 import ./cabinet
 import ./career { rank_of }
-import ./clicks
 import ./closing_story { ClosingStory }
 import ./collection { Collection }
 import ./evenings { Evenings }
@@ -43,11 +42,9 @@ view Page() {
     <header class="masthead">
       <h1>"The Ambitious Necktie"</h1>
       <p class="rank">"Rank: " <b>{rank_of(progress.found)}</b></p>
-      <a href="#collection" on.click={game.ignore_second_click()}>
-        "Collection: {progress.found.knots.size}"
-      </a>
-      <a href="#evenings" on.click={game.ignore_second_click()}>"Evenings"</a>
-      <a href="#rules" on.click={game.ignore_second_click()}>"Rules"</a>
+      <a href="#collection">"Collection: {progress.found.knots.size}"</a>
+      <a href="#evenings">"Evenings"</a>
+      <a href="#rules">"Rules"</a>
       <Options/>
     </header>
     if progress.is_unreadable {

@@ -96,21 +96,16 @@ view MissingTile(knot: Knot) {
 }
 
 view CloseUp(knot: Knot) {
-  fn close() {
-    @admired = none
-    game.ignore_second_click()
-  }
-
   position = progress.found.knots.find(knot) else return
 
-  <dialog.Dialog class="paper" aria-label="The {name_of(knot)}" on.close={close()}>
+  <dialog.Dialog class="paper" aria-label="The {name_of(knot)}" on.close={@admired = none}>
     <div class="close-up">
       <KnotCard
         knot={knot}
         cloth={cloth_for_size(knot.wraps.size)}
         heading="Discovery no. {position + 1}"
       />
-      <button class="primary" on.click={close()}>"Close"</button>
+      <button class="primary" on.click={@admired = none}>"Close"</button>
     </div>
   </dialog.Dialog>
 }

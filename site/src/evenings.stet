@@ -12,11 +12,6 @@ import ./wording { clock_face }
 pub view Evenings() {
   var is_rereading = false
 
-  fn close_story() {
-    @is_rereading = false
-    game.ignore_second_click()
-  }
-
   <section class="evenings" id="evenings" aria-label="Evenings out">
     <h2>"Evenings out"</h2>
     <p class="terms">
@@ -38,7 +33,7 @@ pub view Evenings() {
         "Six gold medals earn a closing story."
       }
     </p>
-    if @is_rereading { <ClosingStory on.close={close_story()}/> }
+    if @is_rereading { <ClosingStory on.close={@is_rereading = false}/> }
   </section>
 }
 

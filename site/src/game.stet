@@ -4,6 +4,7 @@ import ./advice { rest_of }
 import ./attempt { Attempt, Move }
 import ./cabinet
 import ./career { Occasion, can_attend, dream_of, occasions_won }
+import ./clicks
 import ./evening { Evening }
 import ./knot { Knot }
 import ./options
@@ -20,8 +21,9 @@ const tap_delay = 150ms
 pub type Input = key(code: Text) | pointer(id: Int)
 
 // The key or the finger that's down. Any other is ignored until it's let go. A press that began
-// after the try had ended moves on to the next, and the one that ended it doesn't.
-type Grip { input: Input, began_ms: F64, moves_on: Bool }
+// after the try had ended moves on to the next, and the one that ended it doesn't. The second half
+// of a double click does nothing, unless it's held for a tuck.
+type Grip { input: Input, began_ms: F64, moves_on: Bool, is_second_half: Bool }
 
 // What's announced as an evening ends. The story follows if the evening brought the sixth gold.
 pub type Finale = farewell | closing_story
@@ -61,9 +63,10 @@ live has_try_begun = @attempt.last_move is not none or @grip is not none
 // `at_ms` is the event's time, on the clock that frames use.
 pub fn press(take input: Input, at_ms: F64) {
   if @grip is not none and @ending is none { return }
-  if input is :pointer(_) and ignore_second_click.running { return }
-  moves_on = @ending is not none and @attempt.move_progress() == 1.0
-  @grip = Grip { input, began_ms: at_ms, moves_on }
+  if input is :pointer(_) and clicks.was_just_off_stage { return }
+  is_second_half = input is :pointer(_) and clicks.in_a_row == 2
+  moves_on = @ending is not none and @attempt.move_progress() == 1.0 and not is_second_half
+  @grip = Grip { input, began_ms: at_ms, moves_on, is_second_half }
   if edit @evening is some(evening) { evening.press() } else { @practice.press() }
 }
 
@@ -76,6 +79,7 @@ pub fn release(input: Input, at_ms: F64) {
   // Frames that are few or late count less than the whole of a press.
   uncounted = (at_ms - ended.began_ms) / 1000.0 - @attempt.press_seconds()
   if uncounted > 0.0 { let_time_pass(uncounted, at_ms) }
+  if ended.is_second_half { return cancel_press() }
   made = if edit @evening is some(evening) { evening.release() } else { @practice.release() }
   if made is some(move) { react_to(move) }
 }
@@ -120,13 +124,6 @@ fn react_to(move: Move) {
   }
 
   sound.play_move(move, @tie.wraps)
-}
-
-// For a click that may leave the stage under the pointer, and doesn't start a try with its rest.
-pub action ignore_second_click() {
-  restart if running
-
-  await sleep(400ms)
 }
 
 pub fn interrupt(input: Input) {
