@@ -1,0 +1,79 @@
+#!/usr/bin/env python3
+"""Checks what comes back after Chromium itself clears some or all of the site's data.
+
+The page's own tests can only take keys away. They can't clear the copy of the spares that's in
+IndexedDB, or send the page the event that a real clearing does.
+"""
+import json, sys, time
+
+from chromium import open_browser, serve_site
+
+KNOTS = {"knots": [{"wraps": ["left", "right", "left", "center"]}, {"wraps": ["center", "left", "right", "center"]}]}
+MEDALS = {"best": [["interview", "gold"]]}
+STANDING = """[...document.querySelectorAll('.rank b, .masthead a:first-of-type, [data-occasion=interview] .best')]
+    .map(part => part.textContent).join(', ')"""
+WON = "Junior Clerk, Collection: 3, Gold medal"
+NEW_GAME = "Applicant, Collection: 0, No medal"
+
+
+def wait_until(tab, condition):
+    while not tab.run(condition):
+        time.sleep(0.01)
+
+
+def load(tab, origin):
+    tab.run("window.isOld = true")
+    tab.call("Page.navigate", url=origin)
+    wait_until(tab, "!window.isOld && document.querySelector('.region.aimed') !== null")
+
+
+def space(tab, kind):
+    tab.call("Input.dispatchKeyEvent", type=kind, key=" ", code="Space", windowsVirtualKeyCode=32)
+
+
+def tie_the_oriental(tab):
+    # The page sends these keys itself, so that a busy machine can't make them late.
+    for region in ["left", "right", "center"]:
+        tab.run("""(async () => {
+            const wraps = () => document.querySelectorAll('.necktie .band').length, before = wraps()
+            while (wraps() == before) {
+                await new Promise(requestAnimationFrame)
+                if (document.querySelector('.region.aimed').dataset.region != '%s') continue
+                for (const kind of ['keydown', 'keyup']) stage.dispatchEvent(new KeyboardEvent(kind, {key: ' ', code: 'Space', bubbles: true}))
+                await new Promise(requestAnimationFrame)
+            }
+        })()""" % region)
+    space(tab, "keyDown")
+    wait_until(tab, "document.querySelector('.result') !== null")
+    space(tab, "keyUp")
+
+
+def standing_after_clearing(origin, storage_types):
+    with open_browser() as tab:
+        load(tab, origin)
+        tab.run(f"localStorage.collection = '{json.dumps(KNOTS)}'; localStorage.medals = '{json.dumps(MEDALS)}'")
+        load(tab, origin)
+        tie_the_oriental(tab)
+        time.sleep(2)
+        assert tab.run(STANDING) == WON
+        tab.call("Storage.clearDataForOrigin", origin=origin, storageTypes=storage_types)
+        time.sleep(2)
+        load(tab, origin)
+
+        # The spares come back a moment after the page opens.
+        for _ in range(50):
+            if tab.run(STANDING) != WON:
+                time.sleep(0.1)
+        return tab.run(STANDING)
+
+
+def main():
+    origin = serve_site()
+    for storage_types, expected in [("all", NEW_GAME), ("local_storage", WON), ("indexeddb", WON)]:
+        standing = standing_after_clearing(origin, storage_types)
+        print(f"after clearing {storage_types}: {standing}")
+        if standing != expected:
+            sys.exit(f"That should be: {expected}")
+
+
+main()
