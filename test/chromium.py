@@ -10,7 +10,12 @@ class Tab:
 
     def __init__(self, commands, replies):
         self.commands, self.replies = commands, replies
-        self.unread, self.ids, self.session = b"", itertools.count(1), {}
+        self.unread, self.ids = b"", itertools.count(1)
+        self.open_another()
+
+    def open_another(self):
+        """Goes on in a new tab, and leaves any earlier one open."""
+        self.session = {}
         target = self.call("Target.createTarget", url="about:blank")
         self.session = self.call("Target.attachToTarget", flatten=True, **target)
 

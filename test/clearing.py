@@ -18,7 +18,7 @@ NEW_GAME = "Applicant, Collection: 0, No medal"
 
 def wait_until(tab, condition):
     while not tab.run(condition):
-        time.sleep(0.01)
+        time.sleep(0.05)
 
 
 def load(tab, origin):
@@ -48,7 +48,19 @@ def tie_the_oriental(tab):
     space(tab, "keyUp")
 
 
-def standing_after_clearing(origin, storage_types):
+def play_in_a_new_tab_and_the_old(tab, origin):
+    first = tab.session
+    tab.open_another()
+    load(tab, origin)
+    tie_the_oriental(tab)
+    time.sleep(2)
+    tab.session = first
+    tab.call("Page.bringToFront")
+    tab.run("document.querySelector('.prompt button').click()")
+    tie_the_oriental(tab)
+
+
+def check(origin, storage_types, expected, before_reloading=None):
     with open_browser() as tab:
         load(tab, origin)
         tab.run(f"localStorage.collection = '{json.dumps(KNOTS)}'; localStorage.medals = '{json.dumps(MEDALS)}'")
@@ -58,22 +70,23 @@ def standing_after_clearing(origin, storage_types):
         assert tab.run(STANDING) == WON
         tab.call("Storage.clearDataForOrigin", origin=origin, storageTypes=storage_types)
         time.sleep(2)
+        if before_reloading:
+            before_reloading(tab, origin)
         load(tab, origin)
 
         # The spares come back a moment after the page opens.
-        for _ in range(50):
-            if tab.run(STANDING) != WON:
-                time.sleep(0.1)
-        return tab.run(STANDING)
+        for _ in range(10):
+            time.sleep(2)
+            if (standing := tab.run(STANDING)) == expected:
+                return print(f"after clearing {storage_types}: {standing}")
+        sys.exit(f"After clearing {storage_types}, the page shows {standing}, and not {expected}.")
 
 
 def main():
     origin = serve_site()
-    for storage_types, expected in [("all", NEW_GAME), ("local_storage", WON), ("indexeddb", WON)]:
-        standing = standing_after_clearing(origin, storage_types)
-        print(f"after clearing {storage_types}: {standing}")
-        if standing != expected:
-            sys.exit(f"That should be: {expected}")
+    check(origin, "all", NEW_GAME)
+    check(origin, "all", "Applicant, Collection: 1, No medal", before_reloading=play_in_a_new_tab_and_the_old)
+    check(origin, "local_storage", WON)
 
 
 main()

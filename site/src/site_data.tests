@@ -1,5 +1,7 @@
 import test_tabs { BrowserTab, TabStorageArea, css, wait }
-import ./player { announced, attend, next_try, open_game, please_everyone, tie_knot }
+import ./player {
+  announced, attend, next_try, open_game, open_game_with, please_everyone, tie_knot,
+}
 
 with test_tabs
 
@@ -53,4 +55,62 @@ test "clearing the site's data under an open game, and reloading, starts afresh"
   tab.store(:local, "collection", none)
   tab.reload()
   expect standing(tab) == "Junior Clerk, Collection: 3, No medal"
+}
+
+const old_game = "Junior Clerk, Collection: 3, Gold medal"
+
+// Stops just after the tuck that wins the interview.
+fn play_the_old_game(is_full: Bool = false) -> BrowserTab {
+  tab = open_game_with("LRLC CLRC")
+  tab.store(:local, "medals", `{"best":[["interview","gold"]]}`)
+  tab.set_storage_full(is_full)
+  tie_knot(tab, "LRC")
+  tab.set_storage_full(false)
+  expect standing(tab) == old_game
+  tab
+}
+
+type Doing = knot_on_show | promotion_on_show | out_for_the_evening | hidden | after_a_failed_save
+
+test "whatever the page was doing, and whichever key it hears of, a clearing leaves nothing stored" {
+  set_time_limit(120s)
+  doing = each(Doing.all)
+  heard = each("collection", "medals", "spare-collection", "spare-medals", "accepted-promotions")
+  tab = play_the_old_game(is_full: doing == :after_a_failed_save)
+  match doing {
+    :promotion_on_show => next_try(tab)
+    :out_for_the_evening => attend(tab)
+    :hidden => tab.hide()
+    :knot_on_show | :after_a_failed_save => {}
+  }
+
+  clear_site_data(tab, heard: heard)
+  tab.hide()
+  tab.show()
+  wait(1s)
+  expect TabStorageArea.all.flat_map(area => tab.stored_keys(area)) == []
+  tab.reload()
+  expect standing(tab) == new_game and announced(tab) is none
+}
+
+test "a change of options after a clearing brings nothing back" {
+  tab = play_the_old_game()
+  clear_site_data(tab)
+  tab.click("Slow swing")
+  tab.hide()
+  tab.show()
+  wait(1s)
+  tab.reload()
+  expect standing(tab) == new_game
+}
+
+test "a page that's played on after its storage is emptied keeps its knots and medals" {
+  tab = play_the_old_game()
+  clear_site_data(tab, heard: each("collection", "medals"))
+  expect standing(tab) == old_game
+  next_try(tab)
+  if announced(tab) is not none { tab.press("escape") }
+  tie_knot(tab, "RLC")
+  tab.reload()
+  expect standing(tab) == "Junior Clerk, Collection: 4, Gold medal"
 }
