@@ -60,7 +60,7 @@ These must always hold:
 
 The rules in the tables below are proved, for every sequence of wraps and presses. The proofs don't reach the following, which are only tested:
 
-- **Input and time:** turning keys, clicks and touches into presses, noticing an interruption, and measuring how long a press or a frame lasts.
+- **Input and time:** turning keys, clicks and touches into presses, telling a double click, where a click leaves the focus, noticing an interruption, and measuring how long a press or a frame lasts.
 - **What the page shows:** its drawings, figures, words and buttons.
 - **Saving:** that each knot, medal and accepted promotion reaches the browser's storage, and comes back from it.
 - **The game's own numbers:** the ties' lengths, the dress codes, the clocks, each classic's letters, and the symmetry that each star takes.
@@ -123,6 +123,7 @@ The proofs in app.stet, cabinet.stet, game.stet and sound.stet rely on Stet's ex
 - That an evening fits the window, in Chromium with its usual size of text.
 - There are 254 knots, and each has a name of its own.
 - Saving the collection and the medals, with two tabs, a damaged save, full storage or a killed browser. For the last, the tests undo the writes that a kill can undo.
+- Starting afresh. test/clearing.py has Chromium clear the site's data under an open game.
 - The book's fullest page adds little to the cost of a frame. test/swing_speed.py times that in Chromium. After `stet build`, `SITE=site/tmp/site test/swing_speed.py --rates` gives the frame rates with the processor slowed six times.
 
 A save is checked at run time, whenever it's read. If it's garbled, lists a knot twice, or has one with a repeat, an ending that would slip or more than nine wraps, the collection comes from the spare. If there's none, it starts empty and the player is told. The next save sets the damaged text aside, under the storage key `collection.unread`. Medals are saved apart from the collection, and are treated in the same way, with a spare of their own.
@@ -143,7 +144,10 @@ The tests run the code for sound, but nobody has listened to it. The test browse
 - After a click or a tap anywhere, Space and Enter work the tie, so long as no dialog is open. The click leaves the focus on the stage or nowhere, and doesn't scroll the page to do so. A control that's reached by the keyboard keeps its keys, and gets them back after a dialog that's opened and closed by the keyboard.
 - Space or Enter that goes down with Ctrl, Alt or Meta held is left to the browser, and neither presses nor accepts a promotion. A press that has begun ends when its key comes up, whatever is held by then.
 - A reload keeps the collection, and drops the knot in progress.
-- Each tuck also saves a spare of the collection, which outlasts a crash, and knots that the save loses are put back from it. So starting afresh takes clearing all of the site's data.
+- Each tuck also saves a spare of the collection, which outlasts a crash, and knots that the save loses are put back from it.
+- To start afresh, clear all of the site's data, and reload if the game is open. The new game has no knots, medals or accepted promotions.
+- An open page can't tell a clearing from the loss of its local storage. So it goes on showing the old game, and a tuck before the reload saves that again. It drops the old game if another tab saves a new one first.
+- Clearing only part of the site's data keeps the progress, since that looks like a crash or a lost save. So may a clearing while another tab is frozen or has a save that failed, once a new game is saved. Closing the game's other tabs first avoids that.
 - A damaged save with no spare isn't rescued knot by knot. One bad knot empties the collection.
 - If the storage is full or refused, the player is told. The knots stay until the page is closed, and are saved with the next tuck once there's room.
 - A promotion is announced when the page opens and when the player starts a practice try, until it's accepted in any tab. If several are waiting, the latest is announced, and accepting it accepts them all. There's no fanfare as the page opens, since a browser allows no sound then.
@@ -171,7 +175,7 @@ The tests run the code for sound, but nobody has listened to it. The test browse
 It's in site/src, with each file's tests and styles beside it.
 
 - **Rules,** with no vars or views: knot, tie, swing, attempt, catalog, collection, career, request, evening, medal, cast, wording and advice.
-- **State:** game, clicks, progress, cabinet, options and sound.
+- **State:** game, clicks, progress, cabinet, site_data, options and sound.
 - **Views:** app, stage, workbench, invitation, guest_card, evenings, announcement, promotion, farewell, closing_story, knot_card, book and house_rules. The SVG scenes are in pictures/.
 
 It uses Stet's look, icons, dialog and tabs. It leaves out shortcuts, which hears a key go down but not come up, and so can't tell a long press. It also leaves out toasts, since the news belongs on the stage where the player is looking, and tooltips, since every control has a label that shows.

@@ -5,6 +5,7 @@ import storage
 import ./career { Occasion, fits_a_tie, occasions_won, promotion_due }
 import ./collection { Collection }
 import ./knot { Knot }
+import ./site_data
 
 const save_key = "collection"
 const accepted_key = "accepted-promotions"
@@ -28,7 +29,11 @@ live accepted = storage.slot(accepted_key, 0, area: :unsent)
 live other_acceptances = storage.watch(accepted_key, on.outside_change: catch_up_with_acceptances())
 live accepted_count = @accepted.found else occasions_won(@found.knots)
 
-pub live found = @saved.value
+// The saved collection, or the last there was if the site's data has been cleared. Only a tuck
+// saves that again, since a player who plays on may have lost it by accident.
+var remembered = Collection()
+
+pub live found = @saved.found else @remembered
 pub live is_unreadable = @saved.is_unreadable
 pub live waiting_promotion = promotion_due(@found, @accepted_count)
 
@@ -45,7 +50,9 @@ fn read_save_now() -> Collection? { read_save(try Storage.get(:local, save_key))
 
 // Returns whether the knot is a discovery.
 pub fn record(knot: Knot) -> Bool {
-  put_back_lost_knots()
+  var known = copy @spare.value
+  if @saved.found is none { known.add_all(@remembered) }
+  put_back(known)
 
   // The count is saved ahead of the knot, or a promotion that the knot wins would pass for
   // accepted.
@@ -58,12 +65,16 @@ pub fn record(knot: Knot) -> Bool {
   is_discovery
 }
 
+fn put_back_lost_knots() {
+  if not site_data.is_cleared() { put_back(@spare.value) }
+}
+
 // After a failed save, the slot neither takes another tab's value nor lets `change` replace it. So
 // this reads the text for itself, and uses `set`.
-fn put_back_lost_knots() {
+fn put_back(known: Collection) {
   var newest = read_save_now() else Collection()
-  if newest.has_all(@spare.value) and not @saved.has_failed { return }
-  newest.add_all(@spare.value)
+  if newest.has_all(known) and not @saved.has_failed { return }
+  newest.add_all(known)
   @saved.set(newest)
   @recoveries += 1
 }
@@ -85,4 +96,10 @@ task follow_the_spare {
   restart on @spare.value
 
   put_back_lost_knots()
+}
+
+task remember {
+  restart on @saved.found
+
+  if not site_data.is_cleared() { @remembered = @saved.value }
 }
