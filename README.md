@@ -18,7 +18,7 @@ A one-button game. A necktie dreams of promotion, and practices on its sleeping 
 
 The browser keeps the collection and the medals. "Slow swing" halves the speed, at no cost.
 
-It's HTML and SVG, written in Stet, whose pages are experimental. It has only been tried in Chromium, and you need to see the swing to play.
+It's HTML and SVG, written in Stet, whose pages are experimental. It has only been tried in Chromium, and you need to see the swing to play. With forced colors, as in a high contrast theme, a guide's wraps look like finished ones, and the tape disappears.
 
     stet run --watch                 # serves it, with Node 22.15 or later
     stet prove --thorough
@@ -141,7 +141,7 @@ The tests run the code for sound, but nobody has listened to it. The test browse
 - The second half of a double click never wraps the tie, stirs the owner or changes what the next Space does. The stage ignores the pointer for 0.4 s after a click anywhere else. Of two clicks on the stage itself within 0.4 s, the second does nothing unless it's held for a tuck. A third in the same run is an ordinary press.
 - Under ten frames a second, the swing, the rest and the ring slow down. A press of 0.55 s still tries the tuck, at the latest when it's let go.
 - Space and Enter are left to the browser once two thirds of the stage have been scrolled away.
-- After a click or a tap anywhere, Space and Enter work the tie, so long as no dialog is open. The click leaves the focus on the stage or nowhere, and doesn't scroll the page to do so. A control that's reached by the keyboard keeps its keys, and gets them back after a dialog that's opened and closed by the keyboard.
+- After a click or a tap anywhere, Space and Enter work the tie, so long as no dialog is open. The click leaves the focus on the stage or nowhere. "Slow swing", "Sound" and "Stop guiding" bring the stage back into view, as starting a try does. No other click scrolls the page to move the focus. A control that's reached by the keyboard keeps its keys, and gets them back after a dialog that's opened and closed by the keyboard.
 - Space or Enter that goes down with Ctrl, Alt or Meta held is left to the browser, and neither presses nor accepts a promotion. A press that has begun ends when its key comes up, whatever is held by then.
 - A reload keeps the collection, and drops the knot in progress.
 - Each tuck also saves a spare of the collection, which outlasts a crash, and knots that the save loses are put back from it.
