@@ -7,6 +7,7 @@ IndexedDB, or send the page the event that a real clearing does.
 import json, sys, time
 
 from chromium import open_browser, serve_site
+from player import load, tie_the_oriental
 
 KNOTS = {"knots": [{"wraps": ["left", "right", "left", "center"]}, {"wraps": ["center", "left", "right", "center"]}]}
 MEDALS = {"best": [["interview", "gold"]]}
@@ -14,38 +15,6 @@ STANDING = """[...document.querySelectorAll('.rank b, .masthead a:first-of-type,
     .map(part => part.textContent).join(', ')"""
 WON = "Junior Clerk, Collection: 3, Gold medal"
 NEW_GAME = "Applicant, Collection: 0, No medal"
-
-
-def wait_until(tab, condition):
-    while not tab.run(condition):
-        time.sleep(0.05)
-
-
-def load(tab, origin):
-    tab.run("window.isOld = true")
-    tab.call("Page.navigate", url=origin)
-    wait_until(tab, "!window.isOld && document.querySelector('.region.aimed') !== null")
-
-
-def space(tab, kind):
-    tab.call("Input.dispatchKeyEvent", type=kind, key=" ", code="Space", windowsVirtualKeyCode=32)
-
-
-def tie_the_oriental(tab):
-    # The page sends these keys itself, so that a busy machine can't make them late.
-    for region in ["left", "right", "center"]:
-        tab.run("""(async () => {
-            const wraps = () => document.querySelectorAll('.necktie .band').length, before = wraps()
-            while (wraps() == before) {
-                await new Promise(requestAnimationFrame)
-                if (document.querySelector('.region.aimed').dataset.region != '%s') continue
-                for (const kind of ['keydown', 'keyup']) stage.dispatchEvent(new KeyboardEvent(kind, {key: ' ', code: 'Space', bubbles: true}))
-                await new Promise(requestAnimationFrame)
-            }
-        })()""" % region)
-    space(tab, "keyDown")
-    wait_until(tab, "document.querySelector('.result') !== null")
-    space(tab, "keyUp")
 
 
 def play_in_a_new_tab_and_the_old(tab, origin):

@@ -151,3 +151,33 @@ test "the player is told of medals that can't be read, and the next medal sets t
   expect tab.stored(:local, save_key) == gold and tab.stored(:local, "medals.unread") == garbled
   expect not tab.has_text(css("main"), "couldn't be read")
 }
+
+// Each warning begins "Your saved", and then names its save.
+fn warned_of(tab: BrowserTab) -> List<Text> {
+  tab.texts(css(".bad-save")).map(text => text.words().list()[2])
+}
+
+test "a tuck sets a damaged collection aside, and leaves damaged medals as they are" {
+  tab = open_game()
+  tab.store(:local, "collection", `{"kn`)
+  tab.store(:local, save_key, garbled)
+  tab.reload()
+  expect warned_of(tab) == ["collection", "medals"]
+  tie_knot(tab, "LRC")
+  expect warned_of(tab) == ["medals"] and tab.stored(:local, "collection.unread") == `{"kn`
+  expect tab.stored(:local, save_key) == garbled and tab.stored(:local, "medals.unread") is none
+}
+
+test "a medal is shown without its occasion's knots, and the next tuck gives it a spare" {
+  silver = `{"best":[["opera","silver"]]}`
+  opera = css("[data-occasion=opera] p")
+  tab = open_game()
+  tab.store(:local, save_key, silver)
+  tab.reload()
+  expect tab.texts(opera) == ["Silver medal", "Not yet won"]
+  expect tab.stored(:unsent, spare_key) is none
+  tie_knot(tab, "LRC")
+  expect tab.stored(:unsent, spare_key) == silver
+  tab.reload()
+  expect tab.texts(opera) == ["Silver medal", "Not yet won"]
+}

@@ -264,3 +264,30 @@ test "a long press straight after a click on the stage still tucks" {
   tab.pointer_up()
   expect tab.is_visible("New discovery!")
 }
+
+test "of three quick clicks on the stage, the second does nothing and the third is a press" {
+  (clicks, stirs) = each((2, 0), (3, 1))
+  tab = open_game()
+  tab.set_frame_rate(60)
+  wait_for_swing(tab, :left)
+  for _ in 0..clicks {
+    tab.click(css("#stage"))
+    wait(300ms)
+  }
+
+  expect drawn_wraps(tab) == "L" and tab.is_visible("Stirs: {stirs} of 3")
+}
+
+test "an option that's reached by Tab is worked by Space and Enter, and keeps the focus" {
+  set_time_limit(120s)
+  tab = open_game()
+  for _ in 0..20 {
+    if not tab.is_focused("Slow swing") { tab.press("shift+tab") }
+  }
+
+  for (key, is_on) in [("space", "true"), ("enter", "false")] {
+    tab.press(key)
+    expect tab.attribute("Slow swing", "aria-pressed") == is_on
+    expect tab.is_focused("Slow swing") and drawn_wraps(tab) == ""
+  }
+}

@@ -144,3 +144,13 @@ test "the owner sleeps on, in each occasion's own scene" {
     expect tab.count(css("#wallpaper, .dream")) == 2 and tab.count(css(".venue")) == 0
   }
 }
+
+test "a guide whose knot is tied during an evening doesn't come back after it" {
+  tab = open_game_with(clerks_knots)
+  tab.click("Guide me through RLC")
+  attend(tab)
+  tie_knot(tab, "RLC")
+  leave(tab)
+  expect tab.is_visible("Collection: 4") and tab.count(css(".clock")) == 0
+  expect tab.texts(css(".slots b")).join("") == "" and not tab.is_visible("Stop guiding")
+}

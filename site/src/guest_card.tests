@@ -272,3 +272,22 @@ test "the line under the stage goes by the guest's number of wraps, and Untie is
   expect drawn_wraps(tab) == "LRCLRC" and tab.is_visible("Already collected")
   expect tab.has_text(css(".refused"), "It has 6 wraps, not 7.")
 }
+
+test "the clock turns red with fifteen seconds left, and then ends the evening" {
+  set_time_limit(120s)
+  tab = at_the_interview()
+
+  // The face drops parts of a millisecond and the color doesn't, so these frames miss whole
+  // seconds.
+  wait(250ms)
+  tab.set_frame_rate(2)
+  wait(73s)
+  expect clock(tab) == "0:17"
+  while announced(tab) is none {
+    expect (clock(tab), tab.count(css(".hurried")) == 1) == (clock(tab), clock(tab) <= "0:15")
+    wait(500ms)
+  }
+
+  expect announced(tab) == "Time ran out!"
+  expect tab.texts(css(".perk")) == ["You pleased 0 of the 3 guests, so there's no medal."]
+}

@@ -2,8 +2,8 @@
 import test_tabs { BrowserTab, css, wait }
 import ./helpers { codes_up_to }
 import ./player {
-  an_answer, attend, clerks_knots, next_try, open_game_with, shown_request, shown_worn, tie_knot,
-  tuck, wrap,
+  an_answer, attend, clerks_knots, drawn_wraps, next_try, open_game_with, shown_request, shown_worn,
+  tie_knot, tuck, wrap,
 }
 
 with test_tabs
@@ -137,4 +137,21 @@ test "no warning, notice or long advice hides any of an evening, in any window" 
   tuck(tab)
   expect tab.has_text(css(".advice"), "The tuck slips out! He stirs. Click, tap or press Space")
   expect_all_in_view(tab, size)
+}
+
+test "a tap on an option, below a phone's evening, brings all of the evening back" {
+  set_time_limit(120s)
+  option = each("Slow swing", "Sound")
+  size = (390, 664)
+  tab = open_game_with(clerks_knots)
+  tab.resize(size.0, size.1)
+  attend(tab)
+  box = tab.bounding_box(option)
+  tab.scroll_by(css("html"), 0.0, box.y + box.height - F64(size.1) + 20.0)
+  wait(500ms)
+  expect out_of_view(tab, size).has("#stage")
+  tab.tap(option)
+  wait(500ms)
+  expect tab.attribute(option, "aria-pressed") == "true" and drawn_wraps(tab) == ""
+  expect out_of_view(tab, size) == []
 }
