@@ -5,42 +5,6 @@ import ./evening { Evening }
 import ./knot { Knot, Region }
 import ./tie { Tie }
 
-// The fewest wraps after which a tuck would hold.
-fn quickest_finish(wraps: [Region]) -> List<Region> {
-  match wraps {
-    [.., :left, :right, :center] | [.., :right, :left, :center] => []
-    [.., :left, :right] | [.., :right, :left] => [:center]
-    [.., :left] => [:right, :center]
-    [.., :right] => [:left, :center]
-    else => [:left, :right, :center]
-  }
-}
-
-const first_step = "Click, tap or press Space to wrap the tie where it's swinging. Don't wake him."
-
-fn finishing_step(finish: [Region]) -> Text {
-  match finish {
-    [] => "Now press and hold until the ring closes, to tuck."
-    [_] => "Wrap the center, and a tuck will hold."
-    [side, _] => "To finish, wrap {side.name} and then center."
-    else => "To finish, wrap each side and then the center."
-  }
-}
-
-fn next_step(tie: Tie) -> Text {
-  if tie.wraps.is_empty() { return first_step }
-  finish = quickest_finish(tie.wraps)
-  if finish.size > tie.wraps_left() {
-    return "There's too little cloth to finish. Untie, and try again."
-  }
-
-  if finish.is_empty() and tie.wraps_left() >= 3 {
-    return "Press and hold to tuck, or wrap on for a grander knot."
-  }
-
-  finishing_step(finish)
-}
-
 // Whether `finish` can follow `wraps` with no repeat, and end so that a tuck holds.
 spec fn can_finish(wraps: [Region], finish: [Region]) -> Bool {
   all = wraps + finish
@@ -75,6 +39,47 @@ fn exact_finish(wraps: [Region], count: Int) -> List<Region>? {
   }
 }
 
+// The fewest wraps after which a tuck would hold.
+fn quickest_finish(wraps: [Region]) -> List<Region> {
+  claim can_finish(wraps, result)
+  claim every knot: Knot {
+    if knot.wraps.size >= wraps.size and knot.wraps[..wraps.size] == wraps {
+      knot.wraps.size >= wraps.size + result.size
+    }
+  }
+
+  for count in 0..=3 {
+    if exact_finish(wraps, count) is some(finish) { return finish }
+  }
+
+  panic("any wraps can be finished by three more")
+}
+
+const first_step = "Click, tap or press Space to wrap the tie where it's swinging. Don't wake him."
+
+fn finishing_step(finish: [Region]) -> Text {
+  match finish {
+    [] => "Now press and hold until the ring closes, to tuck."
+    [_] => "Wrap the center, and a tuck will hold."
+    [side, _] => "To finish, wrap {side.name} and then center."
+    else => "To finish, wrap each side and then the center."
+  }
+}
+
+fn step_toward_any_knot(tie: Tie) -> Text {
+  if tie.wraps.is_empty() { return first_step }
+  finish = quickest_finish(tie.wraps)
+  if finish.size > tie.wraps_left() {
+    return "There's too little cloth to finish. Untie, and try again."
+  }
+
+  if finish.is_empty() and tie.wraps_left() >= 3 {
+    return "Press and hold to tuck, or wrap on for a grander knot."
+  }
+
+  finishing_step(finish)
+}
+
 // The step toward a knot of `size` wraps. Any wraps can be finished by three more.
 fn step_toward(size: Int, wraps: [Region]) -> Text {
   if wraps.is_empty() { return first_step }
@@ -88,28 +93,24 @@ fn step_toward(size: Int, wraps: [Region]) -> Text {
   finishing_step(finish)
 }
 
-// The wraps that a pattern still needs, or none if the tie has strayed from it.
-pub fn rest_of(pattern: Knot?, tie: Tie) -> List<Region>? {
-  wraps = try pattern?.wraps
+// The wraps that a guide still needs, or none if the tie has strayed from it.
+pub fn rest_of(guide: Knot?, tie: Tie) -> List<Region>? {
+  wraps = try guide?.wraps
   done = tie.wraps.size
   if done > wraps.size or wraps[..done] != tie.wraps { return none }
   wraps[done..]
 }
 
-fn pattern_step(pattern: Knot?, tie: Tie) -> Text? {
-  name = name_of(try pattern)
-  match try rest_of(pattern, tie) {
+fn guide_step(guide: Knot?, tie: Tie) -> Text? {
+  name = name_of(try guide)
+  match try rest_of(guide, tie) {
     [] => "That's the {name}. Press and hold to tuck."
     [region, ..] => "For the {name}, press as the tie swings {region.name}."
   }
 }
 
-pub fn advice_for(attempt: Attempt, pattern: Knot? = none) -> Text {
-  advice_with(pattern_step(pattern, attempt.tie) else next_step(attempt.tie), attempt)
-}
-
 // Says what just happened, and then the next step unless the try is over.
-fn advice_with(step: Str, attempt: Attempt) -> Text {
+fn report_then_step(attempt: Attempt, step: Str) -> Text {
   match attempt.ending() {
     some(:tied(_)) => return "It holds! Press to go on."
     some(:woken) => return "He's awake! Play dead, then press to try again."
@@ -125,7 +126,12 @@ fn advice_with(step: Str, attempt: Attempt) -> Text {
   }
 }
 
-pub fn advice_during(evening: Evening) -> Text {
+pub fn practice_advice(attempt: Attempt, guide: Knot? = none) -> Text {
+  step = guide_step(guide, attempt.tie) else step_toward_any_knot(attempt.tie)
+  report_then_step(attempt, step)
+}
+
+pub fn evening_advice(evening: Evening) -> Text {
   match evening.outcome() {
     some(:earned(medal)) => return "That's every guest, and a {medal.name} medal! Press to go on."
     some(:woken) => return "He's awake! The evening is over."
@@ -136,7 +142,9 @@ pub fn advice_during(evening: Evening) -> Text {
   match evening.verdict() {
     some([]) => "It pleases! Press for the next guest."
     some(_) => "It holds, but it doesn't please. Press to try again."
-    none =>
-      advice_with(step_toward(evening.request().wraps, evening.attempt.tie.wraps), evening.attempt)
+    none => {
+      step = step_toward(evening.request().wraps, evening.attempt.tie.wraps)
+      report_then_step(evening.attempt, step)
+    }
   }
 }

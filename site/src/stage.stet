@@ -2,7 +2,7 @@
 import browser
 import icons { Icon }
 import page
-import ./advice { advice_during, advice_for }
+import ./advice { evening_advice, practice_advice }
 import ./evening { Evening }
 import ./game
 import ./knot_card { KnotCard }
@@ -34,9 +34,9 @@ pub fn press_key(event: KeyEvent) {
 
 pub view Stage() {
   live advice = if game.evening is some(evening) {
-    advice_during(evening)
+    evening_advice(evening)
   } else {
-    advice_for(game.attempt, pattern: game.pattern)
+    practice_advice(game.attempt, guide: game.pattern)
   }
 
   <section class="theater" aria-label="The stage">

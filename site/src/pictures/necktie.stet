@@ -71,7 +71,7 @@ view DazedFace() {
   <path d="M-11 26q4-6 7 0t7 0 7 0" fill="none" stroke-width="3.5"/>
 }
 
-// `aim` is where the end is now, `barred` where it last wrapped, and `wanted` where a pattern goes
+// `aim` is where the end is now, `barred` where it last wrapped, and `wanted` where a guide goes
 // next.
 pub view Fan(aim: Region, barred: Region?, wanted: Region?) {
   half_turn = (swing.region_degrees / 2.0).to_radians()
