@@ -8,6 +8,7 @@ import ./clicks
 import ./evening { Evening }
 import ./knot { Knot }
 import ./options
+import ./play { Play }
 import ./progress
 import ./sound
 
@@ -28,11 +29,10 @@ type Grip { input: Input, began_ms: F64, moves_on: Bool, is_second_half: Bool }
 // What's announced as an evening ends. The story follows if the evening brought the sixth gold.
 pub type Finale = farewell | closing_story
 
-var practice = Attempt(dream_of(progress.found))
+// An evening stays until the news of its end has been closed.
+var play = Play.practice(Attempt(dream_of(progress.found)))
 var grip: Grip? = none
 
-// An evening has tries of its own. It stays until the news of its end has been closed.
-pub var evening: Evening? = none
 pub var finale: Finale? = none
 
 // Whether the closing story had been earned before this evening began.
@@ -50,9 +50,10 @@ pub var promotion: Occasion? = none
 // A knot that the player has asked to be led through. It stays until it's tied or put away.
 var chosen_pattern: Knot? = none
 
-pub live is_out = @evening is not none
+pub live evening = @play.evening()
+pub live is_out = @play is :out(_)
 pub live outcome = @evening?.outcome()
-pub live attempt = @evening?.attempt else @practice
+pub live attempt = @play.attempt()
 pub live occasion = @attempt.occasion
 pub live tie = @attempt.tie
 pub live ending = @attempt.ending()
@@ -67,7 +68,7 @@ pub fn press(take input: Input, at_ms: F64) {
   is_second_half = input is :pointer(_) and clicks.in_a_row == 2
   moves_on = @ending is not none and @attempt.move_progress() == 1.0 and not is_second_half
   @grip = Grip { input, began_ms: at_ms, moves_on, is_second_half }
-  if edit @evening is some(evening) { evening.press() } else { @practice.press() }
+  @play.press()
 }
 
 pub fn release(input: Input, at_ms: F64) {
@@ -80,8 +81,7 @@ pub fn release(input: Input, at_ms: F64) {
   uncounted = (at_ms - ended.began_ms) / 1000.0 - @attempt.press_seconds()
   if uncounted > 0.0 { let_time_pass(uncounted, at_ms) }
   if ended.is_second_half { return cancel_press() }
-  made = if edit @evening is some(evening) { evening.release() } else { @practice.release() }
-  if made is some(move) { react_to(move) }
+  if @play.release() is some(move) { react_to(move) }
 }
 
 fn let_time_pass(seconds: F64, until_ms: F64) {
@@ -94,13 +94,7 @@ fn let_time_pass(seconds: F64, until_ms: F64) {
   }
 
   elapsed = read_clock(until_ms)
-  made = if edit @evening is some(evening) {
-    evening.advance(seconds, elapsed, pace: options.pace)
-  } else {
-    @practice.advance(seconds, pace: options.pace)
-  }
-
-  if made is some(move) { react_to(move) }
+  if @play.advance(seconds, elapsed, options.pace) is some(move) { react_to(move) }
 }
 
 // The seconds that have passed in a visible tab since the last call, however slow the frames are.
@@ -132,7 +126,7 @@ pub fn interrupt(input: Input) {
 
 fn cancel_press() {
   @grip = none
-  if edit @evening is some(evening) { evening.cancel_press() } else { @practice.cancel_press() }
+  @play.cancel_press()
 }
 
 // The time since the last frame belongs to the try that's being left, and not to the next.
@@ -144,10 +138,9 @@ pub fn go_on(at_ms: F64) {
 fn start_over() {
   @grip = none
   Window.focus("stage")
-  if edit @evening is some(evening) {
-    evening.start_try(roll())
-  } else {
-    @practice = Attempt(dream_of(progress.found), is_resting: true)
+  match edit @play {
+    :practice(attempt) => attempt = Attempt(dream_of(progress.found), is_resting: true)
+    :out(evening) => evening.start_try(roll())
   }
 
   if @outcome is not none { announce_outcome() }
@@ -161,13 +154,13 @@ pub fn attend(occasion: Occasion, at_ms: F64) {
   @grip = none
   @clock_read_ms = at_ms
   @knew_the_story = cabinet.is_all_gold
-  @evening = Evening(occasion, roll())
+  @play = :out(Evening(occasion, roll()))
   Window.focus("stage")
   Window.scroll("html", 0, 0)
 }
 
 pub fn leave() {
-  if edit @evening is some(evening) { evening.leave() }
+  if edit @play is :out(evening) { evening.leave() }
   announce_outcome()
 }
 
@@ -188,7 +181,7 @@ pub fn go_home() {
   }
 
   @finale = none
-  @evening = none
+  @play = :practice(Attempt(dream_of(progress.found)))
   start_over()
 }
 
@@ -243,8 +236,8 @@ task keep_announcement_current {
 task catch_up_with_wins {
   restart on occasions_won(progress.found.knots)
 
-  if @has_try_begun { return }
-  @practice = Attempt(dream_of(progress.found), is_resting: @practice.is_resting())
+  if @is_out or @has_try_begun { return }
+  @play = :practice(Attempt(dream_of(progress.found), is_resting: @attempt.is_resting()))
 }
 
 // A medal's news waits for a press, so that the last knot is seen first.
