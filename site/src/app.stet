@@ -13,6 +13,7 @@ import ./invitation { Invitation }
 import ./medal { Medals }
 import ./options { Options }
 import ./pictures/cloth { Weaves }
+import ./presses
 import ./progress
 import ./promotion { Promotion }
 import ./sound
@@ -36,7 +37,7 @@ view Page() {
   <main
     class.out={game.is_out}
     on.keydown={press_key(event)}
-    on.keyup={game.release(:key(event.code), event.time_stamp)}
+    on.keyup={presses.release(:key(event.code), event.time_stamp)}
   >
     <Weaves/>
     <header class="masthead">

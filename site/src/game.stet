@@ -4,8 +4,8 @@ import ./advice { rest_of }
 import ./attempt { Attempt, Move }
 import ./cabinet
 import ./career { Occasion, can_attend, dream_of, occasions_won }
-import ./clicks
 import ./evening { Evening }
+import ./grip
 import ./knot { Knot }
 import ./options
 import ./play { Play }
@@ -18,20 +18,11 @@ const longest_frame_ms = 100.0
 // A tap's click comes just after its release, and mustn't land on a dialog that the release opens.
 const tap_delay = 150ms
 
-// A key goes by its code, since its name can change while it's down, as Space's does with Option.
-pub type Input = key(code: Text) | pointer(id: Int)
-
-// The key or the finger that's down. Any other is ignored until it's let go. A press that began
-// after the try had ended moves on to the next, and the one that ended it doesn't. The second half
-// of a double click does nothing, unless it's held for a tuck.
-type Grip { input: Input, began_ms: F64, moves_on: Bool, is_second_half: Bool }
-
 // What's announced as an evening ends. The story follows if the evening brought the sixth gold.
 pub type Finale = farewell | closing_story
 
 // An evening stays until the news of its end has been closed.
 var play = Play.practice(Attempt(dream_of(progress.found)))
-var grip: Grip? = none
 
 pub var finale: Finale? = none
 
@@ -59,34 +50,15 @@ pub live tie = @attempt.tie
 pub live ending = @attempt.ending()
 pub live pattern = if @is_out { none } else { @chosen_pattern }
 pub live planned = rest_of(@pattern, @tie) else []
-live has_try_begun = @attempt.last_move is not none or @grip is not none
+live has_try_begun = @attempt.last_move is not none or grip.held is not none
 
-// `at_ms` is the event's time, on the clock that frames use.
-pub fn press(take input: Input, at_ms: F64) {
-  if @grip is not none and @ending is none { return }
-  if input is :pointer(_) and clicks.was_just_off_stage { return }
-  is_second_half = input is :pointer(_) and clicks.in_a_row == 2
-  moves_on = @ending is not none and @attempt.move_progress() == 1.0 and not is_second_half
-  @grip = Grip { input, began_ms: at_ms, moves_on, is_second_half }
-  @play.press()
-}
+pub fn press() { @play.press() }
 
-pub fn release(input: Input, at_ms: F64) {
-  ended = @grip else return
-  if ended.input != input { return }
-  @grip = none
-  if ended.moves_on { return go_on(at_ms) }
+pub fn release() -> Move? { @play.release() }
 
-  // Frames that are few or late count less than the whole of a press.
-  uncounted = (at_ms - ended.began_ms) / 1000.0 - @attempt.press_seconds()
-  if uncounted > 0.0 { let_time_pass(uncounted, at_ms) }
-  if ended.is_second_half { return cancel_press() }
-  if @play.release() is some(move) { react_to(move) }
-}
-
-fn let_time_pass(seconds: F64, until_ms: F64) {
+pub fn let_time_pass(seconds: F64, until_ms: F64) {
   // No time from before a press began counts toward its tuck.
-  proved require if @grip is some(held)
+  proved require if grip.held is some(held)
       and seconds > 0.0
       and until_ms.is_finite()
       and held.began_ms.is_finite() {
@@ -105,11 +77,11 @@ fn read_clock(now_ms: F64) -> F64 {
   (until - since) / 1000.0
 }
 
-fn react_to(move: Move) {
+pub fn react_to(move: Move) {
   claim if move is :tucked(knot) { progress.record(knot) called }
 
   // A tuck uses up its press, so a release that never comes can't jam the game.
-  @grip = none
+  grip.let_go()
   if move is :tucked(knot) {
     @was_discovery = progress.record(knot)
     if @evening is some(evening) { cabinet.record(evening) }
@@ -120,12 +92,8 @@ fn react_to(move: Move) {
   sound.play_move(move, @tie.wraps)
 }
 
-pub fn interrupt(input: Input) {
-  if @grip?.input == input { cancel_press() }
-}
-
-fn cancel_press() {
-  @grip = none
+pub fn cancel_press() {
+  grip.let_go()
   @play.cancel_press()
 }
 
@@ -136,7 +104,7 @@ pub fn go_on(at_ms: F64) {
 }
 
 fn start_over() {
-  @grip = none
+  grip.let_go()
   Window.focus("stage")
   match edit @play {
     :practice(attempt) => attempt = Attempt(dream_of(progress.found), is_resting: true)
@@ -151,7 +119,7 @@ fn roll() -> Size { Random.below(1_000_000_000) }
 
 pub fn attend(occasion: Occasion, at_ms: F64) {
   if @is_out or not can_attend(progress.found, occasion) { return }
-  @grip = none
+  grip.let_go()
   @clock_read_ms = at_ms
   @knew_the_story = cabinet.is_all_gold
   @play = :out(Evening(occasion, roll()))
@@ -257,7 +225,7 @@ task keep_swinging {
   var last_frame = await Window.next_frame()
   loop {
     now = await Window.next_frame()
-    let_time_pass(frame_seconds(last_frame, now, @grip?.began_ms), now)
+    let_time_pass(frame_seconds(last_frame, now, grip.held?.began_ms), now)
     last_frame = now
   }
 }
@@ -266,12 +234,4 @@ task keep_swinging {
 fn frame_seconds(last_frame: F64, now: F64, pressed_at: F64?) -> F64 {
   since = max(last_frame, pressed_at else last_frame)
   (now - since).clamp(0.0, longest_frame_ms) / 1000.0
-}
-
-// A key that's let go in another window is never reported.
-task let_go_on_leaving {
-  loop {
-    await Window.wait_for(["blur"])
-    cancel_press()
-  }
 }

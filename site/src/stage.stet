@@ -13,6 +13,7 @@ import ./pictures/room { Room }
 import ./pictures/sleeper { Sleeper, mood_of }
 import ./pictures/venue { Venue }
 import ./pictures/visitor { Opinion, Visitor }
+import ./presses
 
 // Whether less than a third of the stage is below the top of the window.
 fn is_scrolled_away() -> Bool {
@@ -29,7 +30,7 @@ pub fn press_key(event: KeyEvent) {
   if not event.target_is_self or event.key is not " " | "Enter" { return }
   if is_shortcut(event) or is_scrolled_away() { return }
   event.prevent_default()
-  if not event.repeat { game.press(:key(event.code), event.time_stamp) }
+  if not event.repeat { presses.press(:key(event.code), event.time_stamp) }
 }
 
 pub view Stage() {
@@ -69,11 +70,11 @@ view Scene() {
     aria-label="Press to wrap, or hold to tuck"
     autofocus
     on.keydown={press_key(event)}
-    on.pointerdown={if event.button == 0 { game.press(:pointer(event.id), event.time_stamp) }}
+    on.pointerdown={if event.button == 0 { presses.press(:pointer(event.id), event.time_stamp) }}
     // With this handler, the button hears a release even outside its edges.
     on.pointermove={}
-    on.pointerup={game.release(:pointer(event.id), event.time_stamp)}
-    on.pointercancel={game.interrupt(:pointer(event.id))}
+    on.pointerup={presses.release(:pointer(event.id), event.time_stamp)}
+    on.pointercancel={presses.interrupt(:pointer(event.id))}
     // A lifted finger clicks whatever is under it by then, which may be an announcement's button.
     on.touchend.prevent={}
     on.contextmenu.prevent={}
