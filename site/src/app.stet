@@ -4,6 +4,7 @@ import ./cabinet
 import ./career { rank_of }
 import ./closing_story { ClosingStory }
 import ./collection { Collection }
+import ./commands
 import ./evenings { Evenings }
 import ./farewell { Farewell }
 import ./game
@@ -11,6 +12,7 @@ import ./guest_card { GuestCard }
 import ./house_rules { HouseRules }
 import ./invitation { Invitation }
 import ./medal { Medals }
+import ./news
 import ./options { Options }
 import ./pictures/cloth { Weaves }
 import ./presses
@@ -25,7 +27,7 @@ claim before progress.record(knot) { Attempt.advance returned some(:tucked(knot)
 claim never uses Collection.add except [progress.record, progress.put_back_lost_knots]
 
 // A promotion is only accepted through its announcement.
-claim never uses progress.accept except [game.accept_promotion]
+claim never uses progress.accept except [commands.accept_promotion]
 
 // A medal is only added for an evening that has earned it, or from the two saves.
 claim never uses Medals.add except [cabinet.record, Medals.joined_with]
@@ -69,14 +71,14 @@ view Page() {
     <Book/>
     <Evenings/>
     <HouseRules/>
-    if game.finale == :farewell
+    if news.finale == :farewell
         and game.evening is some(evening)
         and game.outcome is some(outcome) {
-      <Farewell evening={evening} outcome={outcome} on.close={game.go_home()}/>
+      <Farewell evening={evening} outcome={outcome} on.close={commands.close_finale()}/>
     }
-    if game.finale == :closing_story { <ClosingStory on.close={game.go_home()}/> }
-    if game.promotion is some(won) {
-      <Promotion key={won} won={won} on.close={game.accept_promotion(won)}/>
+    if news.finale == :closing_story { <ClosingStory on.close={commands.close_finale()}/> }
+    if news.promotion is some(won) {
+      <Promotion key={won} won={won} on.close={commands.accept_promotion(won)}/>
     }
   </main>
 }

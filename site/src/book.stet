@@ -4,6 +4,7 @@ import widgets/dialog
 import widgets/tabs
 import ./career { dream_of, first_with_room_for }
 import ./catalog { knot_count, knots_of_size, name_of, sizes }
+import ./commands
 import ./game
 import ./knot { Knot }
 import ./knot_card { KnotCard, Stars }
@@ -86,7 +87,7 @@ view MissingTile(knot: Knot) {
       if game.is_out { "{knot.code()}, not yet tied" } else { "Guide me through {knot.code()}" }
     }
     disabled={game.is_out}
-    on.click={game.follow(knot)}
+    on.click={commands.follow(knot)}
   >
     <Sketch knot={knot}/>
     <b>"Not yet tied"</b>

@@ -3,6 +3,7 @@ import icons { Icon }
 import ./cabinet
 import ./career { Occasion, can_attend }
 import ./closing_story { ClosingStory }
+import ./commands
 import ./evening { guest_count, seconds_allowed }
 import ./game
 import ./pictures/medallion { Medallion }
@@ -53,7 +54,7 @@ view Ticket(occasion: Occasion) {
         class="primary small"
         aria-label="Attend {occasion.title}"
         disabled={game.is_out}
-        on.click={game.attend(occasion, event.time_stamp)}
+        on.click={commands.attend(occasion, event.time_stamp)}
       >
         "Attend"
       </button>

@@ -3,7 +3,7 @@ import tab
 import ./advice { rest_of }
 import ./attempt { Attempt, Move }
 import ./cabinet
-import ./career { Occasion, can_attend, dream_of, occasions_won }
+import ./career { Occasion, dream_of, occasions_won }
 import ./evening { Evening }
 import ./grip
 import ./knot { Knot }
@@ -15,28 +15,14 @@ import ./sound
 // A hidden tab gets no frames, so a longer gap than this is cut short.
 const longest_frame_ms = 100.0
 
-// A tap's click comes just after its release, and mustn't land on a dialog that the release opens.
-const tap_delay = 150ms
-
-// What's announced as an evening ends. The story follows if the evening brought the sixth gold.
-pub type Finale = farewell | closing_story
-
 // An evening stays until the news of its end has been closed.
 var play = Play.practice(Attempt(dream_of(progress.found)))
-
-pub var finale: Finale? = none
-
-// Whether the closing story had been earned before this evening began.
-var knew_the_story = false
 
 // The time up to which an evening's clock has been run. It's none after the tab has been hidden.
 var clock_read_ms: F64? = none
 
 // Whether the last knot to be tucked was new to the collection.
 pub var was_discovery = false
-
-// The occasion whose promotion is being announced.
-pub var promotion: Occasion? = none
 
 // A knot that the player has asked to be led through. It stays until it's tied or put away.
 var chosen_pattern: Knot? = none
@@ -50,7 +36,7 @@ pub live tie = @attempt.tie
 pub live ending = @attempt.ending()
 pub live pattern = if @is_out { none } else { @chosen_pattern }
 pub live planned = rest_of(@pattern, @tie) else []
-live has_try_begun = @attempt.last_move is not none or grip.held is not none
+pub live has_try_begun = @attempt.last_move is not none or grip.held is not none
 
 pub fn press() { @play.press() }
 
@@ -97,107 +83,33 @@ pub fn cancel_press() {
   @play.cancel_press()
 }
 
-// The time since the last frame belongs to the try that's being left, and not to the next.
-pub fn go_on(at_ms: F64) {
-  let_time_pass(0.0, at_ms)
-  start_over()
-}
-
-fn start_over() {
+pub fn start_try() {
   grip.let_go()
-  Window.focus("stage")
   match edit @play {
     :practice(attempt) => attempt = Attempt(dream_of(progress.found), is_resting: true)
     :out(evening) => evening.start_try(roll())
   }
+}
 
-  if @outcome is not none { announce_outcome() }
-  if progress.waiting_promotion is not none { announce_promotion() }
+pub fn begin_evening(occasion: Occasion, at_ms: F64) {
+  grip.let_go()
+  @clock_read_ms = at_ms
+  @play = :out(Evening(occasion, roll()))
 }
 
 fn roll() -> Size { Random.below(1_000_000_000) }
 
-pub fn attend(occasion: Occasion, at_ms: F64) {
-  if @is_out or not can_attend(progress.found, occasion) { return }
-  grip.let_go()
-  @clock_read_ms = at_ms
-  @knew_the_story = cabinet.is_all_gold
-  @play = :out(Evening(occasion, roll()))
-  Window.focus("stage")
-  Window.scroll("html", 0, 0)
-}
-
-pub fn leave() {
+pub fn walk_out() {
   if edit @play is :out(evening) { evening.leave() }
-  announce_outcome()
 }
 
-action announce_outcome() {
-  skip if running
+pub fn return_to_practice() { @play = :practice(Attempt(dream_of(progress.found))) }
 
-  await sleep(tap_delay)
-  if @outcome is none or @finale is not none { return }
-  cancel_press()
-  @finale = :farewell
-  if @outcome is some(:earned(_)) { sound.play_fanfare() }
-}
-
-pub fn go_home() {
-  if @finale == :farewell and cabinet.is_all_gold and not @knew_the_story {
-    @finale = :closing_story
-    return
-  }
-
-  @finale = none
-  @play = :practice(Attempt(dream_of(progress.found)))
-  start_over()
-}
-
-pub fn follow(knot: Knot) {
-  @chosen_pattern = knot
-  start_over()
-  Window.scroll("html", 0, 0)
-}
+pub fn choose_pattern(knot: Knot) { @chosen_pattern = knot }
 
 pub fn drop_pattern() {
   @chosen_pattern = none
   Window.focus("stage")
-}
-
-action announce_promotion() {
-  skip if running
-
-  await sleep(tap_delay)
-  show_waiting_promotion()
-  if @promotion is not none { sound.play_fanfare() }
-}
-
-fn show_waiting_promotion() {
-  if @is_out { return }
-  progress.catch_up_with_acceptances()
-  @promotion = progress.waiting_promotion
-  if @promotion is not none { cancel_press() }
-}
-
-pub fn accept_promotion(won: Occasion) {
-  progress.accept(won)
-  @promotion = none
-  start_over()
-}
-
-// After a crash, the winning knot comes back a moment after the page has opened. There's no fanfare
-// here, since a browser allows no sound before the first press.
-task announce_on_opening {
-  restart on progress.recoveries
-
-  if not @has_try_begun { show_waiting_promotion() }
-}
-
-// Another tab may accept the promotion that's showing, or win a later one.
-task keep_announcement_current {
-  restart on progress.waiting_promotion
-
-  if @promotion is not none { show_waiting_promotion() }
 }
 
 // Knots that are put back, or tied in another tab, can earn a longer tie before a try has begun.
@@ -206,13 +118,6 @@ task catch_up_with_wins {
 
   if @is_out or @has_try_begun { return }
   @play = :practice(Attempt(dream_of(progress.found), is_resting: @attempt.is_resting()))
-}
-
-// A medal's news waits for a press, so that the last knot is seen first.
-task announce_misfortune {
-  restart on @outcome
-
-  if @outcome is some(:woken | :out_of_time) { announce_outcome() }
 }
 
 task stop_the_clock_while_hidden {

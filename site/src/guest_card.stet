@@ -3,6 +3,7 @@ import icons { Icon }
 import ./attempt { stirs_to_wake }
 import ./career { classic_for }
 import ./cast { guests_at }
+import ./commands
 import ./evening { Evening, guest_count }
 import ./game
 import ./knot { Knot, cloth_in }
@@ -35,7 +36,7 @@ pub view GuestCard(evening: Evening) {
       <p class="clock" class.hurried={evening.seconds_left <= hurry_seconds} role="timer">
         {@clock}
       </p>
-      <button class="small" on.click={game.leave()}>
+      <button class="small" on.click={commands.leave()}>
         <Icon name={icons.door_open}/>"Leave"
       </button>
     </header>

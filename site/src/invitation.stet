@@ -1,6 +1,7 @@
 // The occasion that the tie is working toward, with its dress code.
 import icons { Icon }
 import ./career { Demand, Occasion, dress_code, last_won }
+import ./commands
 import ./game
 import ./progress
 
@@ -50,7 +51,7 @@ view DemandRow(demand: Demand) {
       </p>
     }
     if not @is_met and demand is :classic(classic) {
-      <button class="primary small" on.click={game.follow(classic.knot())}>"Guide me"</button>
+      <button class="primary small" on.click={commands.follow(classic.knot())}>"Guide me"</button>
     }
   </li>
 }

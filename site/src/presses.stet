@@ -1,6 +1,7 @@
 // Turns a key or a pointer that goes down and comes up into a press of the game's one button. Each
 // `at_ms` is an event's time, on the clock that frames use.
 import ./clicks
+import ./commands
 import ./game
 import ./grip { Grip, Input }
 
@@ -17,7 +18,7 @@ pub fn release(input: Input, at_ms: F64) {
   ended = grip.held else return
   if ended.input != input { return }
   grip.let_go()
-  if ended.moves_on { return game.go_on(at_ms) }
+  if ended.moves_on { return commands.go_on(at_ms) }
 
   // Frames that are few or late count less than the whole of a press.
   uncounted = (at_ms - ended.began_ms) / 1000.0 - game.attempt.press_seconds()

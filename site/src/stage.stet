@@ -3,6 +3,7 @@ import browser
 import icons { Icon }
 import page
 import ./advice { evening_advice, practice_advice }
+import ./commands
 import ./evening { Evening }
 import ./game
 import ./knot_card { KnotCard }
@@ -56,7 +57,7 @@ pub view Stage() {
     </div>
     <div class="prompt">
       <p class="advice" role="status">{@advice}</p>
-      <button class="small" on.click={game.go_on(event.time_stamp)}>
+      <button class="small" on.click={commands.go_on(event.time_stamp)}>
         <Icon name={icons.rotate_ccw}/>"Untie"
       </button>
     </div>
