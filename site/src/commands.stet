@@ -1,14 +1,17 @@
 // What the player can do besides wrapping and tucking. Each of these leads to a new try, or to the
 // end of an evening.
 import ./career { Occasion, can_attend }
+import ./clock
+import ./frames
 import ./game
+import ./guide
 import ./knot { Knot }
 import ./news
 import ./progress
 
 // The time since the last frame belongs to the try that's being left, and not to the next.
 pub fn go_on(at_ms: F64) {
-  game.let_time_pass(0.0, at_ms)
+  frames.let_time_pass(0.0, at_ms)
   start_over()
 }
 
@@ -19,7 +22,7 @@ fn start_over() {
 }
 
 pub fn follow(knot: Knot) {
-  game.choose_pattern(knot)
+  guide.start(knot)
   start_over()
   Window.scroll("html", 0, 0)
 }
@@ -33,7 +36,8 @@ pub fn accept_promotion(won: Occasion) {
 pub fn attend(occasion: Occasion, at_ms: F64) {
   if game.is_out or not can_attend(progress.found, occasion) { return }
   news.note_evening_begins()
-  game.begin_evening(occasion, at_ms)
+  clock.start(at_ms)
+  game.begin_evening(occasion)
   Window.focus("stage")
   Window.scroll("html", 0, 0)
 }

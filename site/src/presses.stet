@@ -2,8 +2,10 @@
 // `at_ms` is an event's time, on the clock that frames use.
 import ./clicks
 import ./commands
+import ./frames
 import ./game
 import ./grip { Grip, Input }
+import ./moves
 
 pub fn press(take input: Input, at_ms: F64) {
   if grip.held is not none and game.ending is none { return }
@@ -22,9 +24,9 @@ pub fn release(input: Input, at_ms: F64) {
 
   // Frames that are few or late count less than the whole of a press.
   uncounted = (at_ms - ended.began_ms) / 1000.0 - game.attempt.press_seconds()
-  if uncounted > 0.0 { game.let_time_pass(uncounted, at_ms) }
+  if uncounted > 0.0 { frames.let_time_pass(uncounted, at_ms) }
   if ended.is_second_half { return game.cancel_press() }
-  if game.release() is some(move) { game.react_to(move) }
+  if game.release() is some(move) { moves.react_to(move) }
 }
 
 pub fn interrupt(input: Input) {

@@ -6,7 +6,9 @@ import ./advice { evening_advice, practice_advice }
 import ./commands
 import ./evening { Evening }
 import ./game
+import ./guide
 import ./knot_card { KnotCard }
+import ./moves
 import ./pictures/cloth { cloth_for }
 import ./pictures/dream { Dream }
 import ./pictures/necktie { Fan, Necktie }
@@ -38,7 +40,7 @@ pub view Stage() {
   live advice = if game.evening is some(evening) {
     evening_advice(evening)
   } else {
-    practice_advice(game.attempt, guide: game.pattern)
+    practice_advice(game.attempt, guide: guide.goal)
   }
 
   <section class="theater" aria-label="The stage">
@@ -50,7 +52,7 @@ pub view Stage() {
             class="result"
             knot={knot}
             cloth={cloth_for(game.occasion)}
-            heading={if game.was_discovery { "New discovery!" } else { "Already collected" }}
+            heading={if moves.was_discovery { "New discovery!" } else { "Already collected" }}
           />
         }
       </div>
@@ -86,7 +88,11 @@ view Scene() {
       <Sleeper mood={mood_of(game.attempt)}/>
       if not game.is_out { <Thought/> }
       if game.ending is none {
-        <Fan aim={game.attempt.aim()} barred={game.tie.wraps.last()} wanted={game.planned.first()}/>
+        <Fan
+          aim={game.attempt.aim()}
+          barred={game.tie.wraps.last()}
+          wanted={guide.planned.first()}
+        />
       }
       <Necktie attempt={game.attempt}/>
     </svg>

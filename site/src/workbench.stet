@@ -1,6 +1,7 @@
 // The knot in progress, in figures: its wraps, its cloth and its balance.
 import ./attempt { stirs_to_wake }
 import ./game
+import ./guide
 import ./knot { Region, cloth_at, cloth_in, layer_at }
 import ./pictures/cloth { Cloth, cloth_for }
 import ./tie { Tie, shortest_tail }
@@ -12,12 +13,12 @@ pub view Workbench() {
   <section class="workbench" aria-label="This knot">
     <header>
       <h2>"This knot"</h2>
-      if game.pattern is not none {
-        <button class="link" on.click={game.drop_pattern()}>"Stop guiding"</button>
+      if guide.goal is not none {
+        <button class="link" on.click={guide.stop()}>"Stop guiding"</button>
       }
       <p class="stirs" class.alarmed={@stirs > 0}>"Stirs: {@stirs} of {stirs_to_wake}"</p>
     </header>
-    <Slots tie={game.tie} count={game.occasion.most_wraps} planned={game.planned}/>
+    <Slots tie={game.tie} count={game.occasion.most_wraps} planned={guide.planned}/>
     <Tape tie={game.tie} cloth={@cloth}/>
     <Scales left={cloth_in(game.tie.wraps, :left)} right={cloth_in(game.tie.wraps, :right)}/>
   </section>
