@@ -1,3 +1,4 @@
+import ./acceptances
 import ./attempt { Attempt }
 import ./book { Book }
 import ./cabinet
@@ -24,10 +25,16 @@ import ./workbench { Workbench }
 
 // Whatever the handler, a knot is only collected once a tuck has made it.
 claim before progress.record(knot) { Attempt.advance returned some(:tucked(knot)) }
-claim never uses Collection.add except [progress.record, progress.put_back_lost_knots]
+claim before progress.save_again() { Attempt.advance returned some(:tucked(_)) }
+
+claim never uses Collection.add except [
+  progress.record,
+  progress.save_again,
+  progress.put_back_lost_knots,
+]
 
 // A promotion is only accepted through its announcement.
-claim never uses progress.accept except [commands.accept_promotion]
+claim never uses acceptances.record except [commands.accept_promotion]
 
 // A medal is only added for an evening that has earned it, or from the two saves.
 claim never uses Medals.add except [cabinet.record, Medals.joined_with]

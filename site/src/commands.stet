@@ -1,5 +1,6 @@
 // What the player can do besides wrapping and tucking. Each of these leads to a new try, or to the
 // end of an evening.
+import ./acceptances
 import ./career { Occasion, can_attend }
 import ./clock
 import ./frames
@@ -28,7 +29,7 @@ pub fn follow(knot: Knot) {
 }
 
 pub fn accept_promotion(won: Occasion) {
-  progress.accept(won)
+  acceptances.record(won)
   news.close_promotion()
   start_over()
 }

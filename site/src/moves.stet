@@ -1,10 +1,10 @@
 // What follows from a move, beyond the try that it was made in.
 import ./attempt { Move }
-import ./cabinet
 import ./game
 import ./grip
 import ./guide
 import ./progress
+import ./saving
 import ./sound
 
 // Whether the last knot to be tucked was new to the collection.
@@ -16,9 +16,7 @@ pub fn react_to(move: Move) {
   // A tuck uses up its press, so a release that never comes can't jam the game.
   grip.let_go()
   if move is :tucked(knot) {
-    @was_discovery = progress.record(knot)
-    if game.evening is some(evening) { cabinet.record(evening) }
-    cabinet.save_again()
+    @was_discovery = saving.after_tuck(knot)
     guide.note_tied(knot)
   }
 

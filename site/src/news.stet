@@ -1,5 +1,6 @@
 // Which announcement is showing, and when each comes: a promotion, the end of an evening, and the
 // closing story.
+import ./acceptances
 import ./cabinet
 import ./career { Occasion }
 import ./game
@@ -22,7 +23,7 @@ var knew_the_story = false
 // Most news waits until the player goes on, so that the last knot is seen first.
 pub fn announce_what_waits() {
   if game.outcome is not none { announce_outcome() }
-  if progress.waiting_promotion is not none { announce_promotion() }
+  if acceptances.waiting_promotion is not none { announce_promotion() }
 }
 
 action announce_promotion() {
@@ -35,8 +36,8 @@ action announce_promotion() {
 
 fn show_waiting_promotion() {
   if game.is_out { return }
-  progress.catch_up_with_acceptances()
-  @promotion = progress.waiting_promotion
+  acceptances.catch_up()
+  @promotion = acceptances.waiting_promotion
   if @promotion is not none { game.cancel_press() }
 }
 
@@ -52,7 +53,7 @@ task announce_on_opening {
 
 // Another tab may accept the promotion that's showing, or win a later one.
 task keep_promotion_current {
-  restart on progress.waiting_promotion
+  restart on acceptances.waiting_promotion
 
   if @promotion is not none { show_waiting_promotion() }
 }

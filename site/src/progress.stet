@@ -1,14 +1,12 @@
-// The collection and the promotions that have been accepted, which the browser keeps between
-// visits.
+// The collection, which the browser keeps between visits.
 import json
 import storage
-import ./career { Occasion, fits_a_tie, occasions_won, promotion_due }
+import ./career { fits_a_tie }
 import ./collection { Collection }
 import ./knot { Knot }
 import ./site_data
 
 const save_key = "collection"
-const accepted_key = "accepted-promotions"
 
 live saved = storage.slot(save_key, Collection(), from_text: read_save)
 live other_tabs = storage.watch(save_key, on.outside_change: put_back_lost_knots())
@@ -23,19 +21,12 @@ live spare = storage.slot(
   shows_notice: false,
 )
 
-// How many promotions have been accepted. A collection that was saved with no such count is taken
-// to have had all that it has won.
-live accepted = storage.slot(accepted_key, 0, area: :unsent)
-live other_acceptances = storage.watch(accepted_key, on.outside_change: catch_up_with_acceptances())
-live accepted_count = @accepted.found else occasions_won(@found.knots)
-
 // The saved collection, or the last there was if the site's data has been cleared. Only a tuck
 // saves that again, since a player who plays on may have lost it by accident.
 var remembered = Collection()
 
 pub live found = @saved.found else @remembered
 pub live is_unreadable = @saved.is_unreadable
-pub live waiting_promotion = promotion_due(@found, @accepted_count)
 
 // How many times this page has put lost knots back.
 pub var recoveries = 0
@@ -50,19 +41,17 @@ fn read_save_now() -> Collection? { read_save(try Storage.get(:local, save_key))
 
 // Returns whether the knot is a discovery.
 pub fn record(knot: Knot) -> Bool {
-  var known = copy @spare.value
-  if @saved.found is none { known.add_all(@remembered) }
-  put_back(known)
-
-  // The count is saved ahead of the knot, or a promotion that the knot wins would pass for
-  // accepted.
-  @saved.read_again()
-  catch_up_with_acceptances()
-  @accepted.set(@accepted_count)
-
   is_discovery = @saved.change(it => it.add(knot))
   @spare.set(@found)
   is_discovery
+}
+
+// For knots that there was no room for, or that are only remembered.
+pub fn save_again() {
+  var known = copy @spare.value
+  if @saved.found is none { known.add_all(@remembered) }
+  put_back(known)
+  @saved.read_again()
 }
 
 fn put_back_lost_knots() {
@@ -77,18 +66,6 @@ fn put_back(known: Collection) {
   newest.add_all(known)
   @saved.set(newest)
   @recoveries += 1
-}
-
-// Accepts this promotion, and any before it.
-pub fn accept(won: Occasion) {
-  catch_up_with_acceptances()
-  @accepted.set(max(@accepted_count, Int(won) + 1))
-}
-
-// The slot misses another tab's write if this tab was frozen, or if its own last save failed.
-pub fn catch_up_with_acceptances() {
-  saved_count = Storage.get(:unsent, accepted_key)?.to_int() else return
-  if @accepted.found is none or saved_count > @accepted.value { @accepted.set(saved_count) }
 }
 
 // After a crash, the spare comes back a moment after the page has opened.
