@@ -9,9 +9,9 @@ live saved = storage.slot(save_key, 0, area: :unsent)
 live other_tabs = storage.watch(save_key, on.outside_change: catch_up())
 
 // A collection that was saved with no count is taken to have had all that it has won.
-live count = @saved.found else occasions_won(progress.found.knots)
+live count = @saved.found else occasions_won(progress.collection.knots)
 
-pub live waiting_promotion = promotion_due(progress.found, @count)
+pub live waiting_promotion = promotion_due(progress.collection, @count)
 
 // Accepts this promotion, and any before it.
 pub fn record(won: Occasion) {

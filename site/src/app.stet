@@ -30,7 +30,7 @@ claim before progress.save_again() { Attempt.advance returned some(:tucked(_)) }
 claim never uses Collection.add except [
   progress.record,
   progress.save_again,
-  progress.put_back_lost_knots,
+  progress.put_back_lost,
 ]
 
 // A promotion is only accepted through its announcement.
@@ -51,8 +51,8 @@ view Page() {
     <Weaves/>
     <header class="masthead">
       <h1>"The Ambitious Necktie"</h1>
-      <p class="rank">"Rank: " <b>{rank_of(progress.found)}</b></p>
-      <a href="#collection">"Collection: {progress.found.knots.size}"</a>
+      <p class="rank">"Rank: " <b>{rank_of(progress.collection)}</b></p>
+      <a href="#collection">"Collection: {progress.collection.knots.size}"</a>
       <a href="#evenings">"Evenings"</a>
       <a href="#rules">"Rules"</a>
       <Options/>

@@ -13,14 +13,14 @@ import ./pictures/knot_picture { Portrait, Sketch }
 import ./progress
 
 // The book falls open at the latest discovery.
-live latest_size = progress.found.knots.last()?.wraps.size else sizes[0]
-live most_wraps = dream_of(progress.found).most_wraps
+live latest_size = progress.collection.knots.last()?.wraps.size else sizes[0]
+live most_wraps = dream_of(progress.collection).most_wraps
 
 var open_size = @latest_size
 var admired: Knot? = none
 
 task turn_to_discoveries {
-  restart on progress.found
+  restart on progress.collection
 
   @open_size = @latest_size
 }
@@ -28,7 +28,7 @@ task turn_to_discoveries {
 pub view Book() {
   <section class="book" id="collection" aria-label="The collection">
     <h2>"The collection"</h2>
-    <p class="tally">"You've found {progress.found.knots.size} of the {knot_count} knots."</p>
+    <p class="tally">"You've found {progress.collection.knots.size} of the {knot_count} knots."</p>
     <tabs.Tabs
       id="sizes"
       aria-label="Wraps"
@@ -40,7 +40,7 @@ pub view Book() {
         if size > @most_wraps { <Icon name={icons.lock}/> }
         "{size} wraps"
         <small>
-          "{progress.found.knots.count(knot => knot.wraps.size == size)}/{knots_of_size(size).size}"
+          "{progress.collection.knots.count(knot => knot.wraps.size == size)}/{knots_of_size(size).size}"
         </small>
       }
     </tabs.Tabs>
@@ -61,7 +61,7 @@ view Tiles(size: Int) {
   <ul class="tiles">
     for knot in knots_of_size(size) key knot.code() {
       <li>
-        if progress.found.knots.has(knot) {
+        if progress.collection.knots.has(knot) {
           <FoundTile knot={knot}/>
         } else {
           <MissingTile knot={knot}/>
@@ -97,7 +97,7 @@ view MissingTile(knot: Knot) {
 }
 
 view CloseUp(knot: Knot) {
-  position = progress.found.knots.find(knot) else return
+  position = progress.collection.knots.find(knot) else return
 
   <dialog.Dialog class="paper" aria-label="The {name_of(knot)}" on.close={@admired = none}>
     <div class="close-up">

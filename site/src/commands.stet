@@ -35,7 +35,7 @@ pub fn accept_promotion(won: Occasion) {
 }
 
 pub fn attend(occasion: Occasion, at_ms: F64) {
-  if game.is_out or not can_attend(progress.found, occasion) { return }
+  if game.is_out or not can_attend(progress.collection, occasion) { return }
   news.note_evening_begins()
   clock.start(at_ms)
   game.begin_evening(occasion)

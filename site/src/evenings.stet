@@ -39,7 +39,7 @@ pub view Evenings() {
 }
 
 view Ticket(occasion: Occasion) {
-  live is_won = can_attend(progress.found, occasion)
+  live is_won = can_attend(progress.collection, occasion)
   live best = cabinet.medals.best_at(occasion)
 
   <li class.unwon={not @is_won} data-occasion={occasion.name}>

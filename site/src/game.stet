@@ -9,7 +9,7 @@ import ./play { Play }
 import ./progress
 
 // An evening stays until the news of its end has been closed.
-var play = Play.practice(Attempt(dream_of(progress.found)))
+var play = Play.practice(Attempt(dream_of(progress.collection)))
 
 pub live evening = @play.evening()
 pub live is_out = @play is :out(_)
@@ -36,7 +36,7 @@ pub fn cancel_press() {
 pub fn start_try() {
   grip.let_go()
   match edit @play {
-    :practice(attempt) => attempt = Attempt(dream_of(progress.found), is_resting: true)
+    :practice(attempt) => attempt = Attempt(dream_of(progress.collection), is_resting: true)
     :out(evening) => evening.start_try(roll())
   }
 }
@@ -52,12 +52,12 @@ pub fn walk_out() {
   if edit @play is :out(evening) { evening.leave() }
 }
 
-pub fn return_to_practice() { @play = :practice(Attempt(dream_of(progress.found))) }
+pub fn return_to_practice() { @play = :practice(Attempt(dream_of(progress.collection))) }
 
 // Knots that are put back, or tied in another tab, can earn a longer tie before a try has begun.
 task catch_up_with_wins {
-  restart on occasions_won(progress.found.knots)
+  restart on occasions_won(progress.collection.knots)
 
   if @is_out or @has_try_begun { return }
-  @play = :practice(Attempt(dream_of(progress.found), is_resting: @attempt.is_resting()))
+  @play = :practice(Attempt(dream_of(progress.collection), is_resting: @attempt.is_resting()))
 }

@@ -6,7 +6,7 @@ import ./game
 import ./progress
 
 pub view Invitation() {
-  live is_crowned = last_won(progress.found) == :coronation
+  live is_crowned = last_won(progress.collection) == :coronation
 
   <section class="invitation" aria-label="The next occasion">
     <p class="eyebrow">"Dream {Int(game.occasion) + 1} of {Occasion.all.size}"</p>
@@ -25,7 +25,7 @@ pub view Invitation() {
 }
 
 view DemandRow(demand: Demand) {
-  live knots = progress.found.knots
+  live knots = progress.collection.knots
   live is_met = demand.is_met(@knots)
 
   <li class.met={@is_met}>

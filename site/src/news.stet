@@ -43,13 +43,13 @@ fn show_waiting_promotion() {
 
 pub fn close_promotion() { @promotion = none }
 
-// After a crash, the winning knot comes back a moment after the page has opened. There's no fanfare
-// here, since a browser allows no sound before the first press.
-task announce_on_opening {
-  restart on progress.recoveries
-
+// This is for a page that has just opened. There's no fanfare, since a browser allows no sound
+// before the first press.
+pub fn show_promotion_if_idle() {
   if not game.has_try_begun { show_waiting_promotion() }
 }
+
+task announce_on_opening { show_promotion_if_idle() }
 
 // Another tab may accept the promotion that's showing, or win a later one.
 task keep_promotion_current {
