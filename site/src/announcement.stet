@@ -1,7 +1,7 @@
 // News that interrupts the game, and that a press meant for the stage can't sweep away.
 import tab
 import widgets/dialog
-import ./stage { is_shortcut }
+import ./keys { is_shortcut }
 
 // For this long, only Escape closes an announcement.
 const reading_time = 1s

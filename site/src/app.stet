@@ -20,7 +20,7 @@ import ./presses
 import ./progress
 import ./promotion { Promotion }
 import ./sound
-import ./stage { Stage, press_key }
+import ./stage { Stage }
 import ./workbench { Workbench }
 
 // Whatever the handler, a knot is only collected once a tuck has made it.
@@ -45,7 +45,7 @@ claim never uses sound.pluck except [sound.play]
 view Page() {
   <main
     class.out={game.is_out}
-    on.keydown={press_key(event)}
+    on.keydown={presses.key_down(event)}
     on.keyup={presses.release(:key(event.code), event.time_stamp)}
   >
     <Weaves/>

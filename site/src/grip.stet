@@ -4,7 +4,7 @@
 pub type Input = key(code: Text) | pointer(id: Int)
 
 // A press that began after the try had ended moves on to the next, and the one that ended it
-// doesn't. The second half of a double click does nothing, unless it's held for a tuck.
+// doesn't. clicks.stet says what a second half is.
 pub data Grip { input: Input, began_ms: F64, moves_on: Bool, is_second_half: Bool }
 
 pub var held: Grip? = none

@@ -1,6 +1,7 @@
 // The player's choices, and the buttons that change them.
 import icons { Icon }
 import storage
+import ./clicks
 
 live sound = storage.slot("sound", true)
 live slow_swing = storage.slot("slow-swing", false)
@@ -23,9 +24,7 @@ pub view Options() {
 view Toggle(is_on: Bool, children: view(), on.flip: Bool) {
   fn flip(event: PointerEvent) {
     on.flip(not is_on)
-
-    // Someone who used the mouse expects the next Space to wrap, and not to flip this back.
-    if event.click_count > 0 { Window.focus("stage") }
+    clicks.return_to_stage(event)
   }
 
   <button class="small" aria-pressed={is_on} on.click={flip(event)}>children()</button>

@@ -5,12 +5,22 @@ import ./commands
 import ./frames
 import ./game
 import ./grip { Grip, Input }
+import ./keys
 import ./moves
 
-pub fn press(take input: Input, at_ms: F64) {
+pub fn key_down(event: KeyEvent) {
+  if not keys.is_for_the_tie(event) { return }
+  event.prevent_default()
+  if not event.repeat { press(:key(event.code), event.time_stamp) }
+}
+
+pub fn pointer_down(event: PointerEvent) {
+  if event.button != 0 or clicks.on_stage == :stray { return }
+  press(:pointer(event.id), event.time_stamp, is_second_half: clicks.on_stage == :second_half)
+}
+
+fn press(take input: Input, at_ms: F64, is_second_half: Bool = false) {
   if grip.held is not none and game.ending is none { return }
-  if input is :pointer(_) and clicks.was_just_off_stage { return }
-  is_second_half = input is :pointer(_) and clicks.in_a_row == 2
   moves_on = game.ending is not none and game.attempt.move_progress() == 1.0 and not is_second_half
   grip.take_hold(Grip { input, began_ms: at_ms, moves_on, is_second_half })
   game.press()

@@ -1,7 +1,5 @@
 // The whole scene, which is also the game's one button.
-import browser
 import icons { Icon }
-import page
 import ./advice { evening_advice, practice_advice }
 import ./commands
 import ./evening { Evening }
@@ -17,24 +15,6 @@ import ./pictures/sleeper { Sleeper, mood_of }
 import ./pictures/venue { Venue }
 import ./pictures/visitor { Opinion, Visitor }
 import ./presses
-
-// Whether less than a third of the stage is below the top of the window.
-fn is_scrolled_away() -> Bool {
-  // Measuring would move every page test to Chromium, so it's left until there has been a scroll.
-  if window.scroll_y == 0.0 { return false }
-  stage = page.rect("#stage") else panic("the stage is always drawn")
-  stage.y + stage.height < stage.height / 3.0
-}
-
-pub fn is_shortcut(event: KeyEvent) -> Bool { event.ctrl or event.alt or event.meta }
-
-// Space and Enter both press, unless they're meant for another control, the browser or paging down.
-pub fn press_key(event: KeyEvent) {
-  if not event.target_is_self or event.key is not " " | "Enter" { return }
-  if is_shortcut(event) or is_scrolled_away() { return }
-  event.prevent_default()
-  if not event.repeat { presses.press(:key(event.code), event.time_stamp) }
-}
 
 pub view Stage() {
   live advice = if game.evening is some(evening) {
@@ -72,8 +52,8 @@ view Scene() {
     class="plain stage"
     aria-label="Press to wrap, or hold to tuck"
     autofocus
-    on.keydown={press_key(event)}
-    on.pointerdown={if event.button == 0 { presses.press(:pointer(event.id), event.time_stamp) }}
+    on.keydown={presses.key_down(event)}
+    on.pointerdown={presses.pointer_down(event)}
     // With this handler, the button hears a release even outside its edges.
     on.pointermove={}
     on.pointerup={presses.release(:pointer(event.id), event.time_stamp)}
