@@ -2,7 +2,8 @@
 
 @palette { color: #f2c75c; gray: cool }
 
-/* It's always night here. Each view's own styles are in the .css file beside it. */
+/* It's always night here. Each view's own styles are in the .css file beside it, and
+   src/app.css fits the stage and its cards to the window. */
 :root {
   --font-heading: "Iowan Old Style", "Palatino Linotype", Palatino, Georgia, "Liberation Serif", serif;
   --font-size: 15px;
@@ -34,32 +35,6 @@ main > section > h2 { color: var(--gold); font-size: 1.8rem; font-style: italic;
 .options { display: flex; gap: 8px; margin-left: auto; }
 .options button.small[aria-pressed="true"] { background: var(--paper); color: var(--ink); }
 .bad-save { color: #ff9d94; padding-bottom: 12px; }
-
-.play { display: grid; gap: 16px; grid-template-columns: minmax(0, 1fr); }
-.aside { display: grid; gap: 16px; grid-template-columns: minmax(0, 1fr); }
-@media (min-width: 860px) {
-  .play { grid-template-columns: minmax(0, 1fr) 390px; }
-}
-
-/* An evening has to fit the window while the page is at its top. So warnings go below it, and a
-   notice moves from the foot of the window, where the request may be, to above the swing. */
-main.out { display: flex; flex-direction: column; }
-.out .play { order: -1; }
-.out .bad-save { padding: 12px 0 0; }
-.out ~ #notices { inset: 2px auto auto 10px; max-width: 296px; }
-
-@media (min-width: 860px) and (min-height: 600px) {
-  .out .masthead { order: -2; }
-}
-
-/* With less room, the masthead goes below too, and the stage takes the height that's left by the
-   longest advice and reply. That's fixed, so the swing doesn't change size as the words change. */
-@media (width < 860px), (height < 600px) {
-  .out .play { --stage-height: max(200px, 100svh - 385px); gap: 6px; padding-top: 6px; }
-}
-@media (660px <= width < 860px) and (orientation: landscape), (min-width: 660px) and (height < 600px) {
-  .out .play { --stage-height: max(200px, 100svh - 96px); grid-template-columns: minmax(0, 1fr) min(390px, 52%); }
-}
 
 dialog.paper { background: var(--paper); color: var(--ink); width: min(420px, 100vw - 24px); }
 

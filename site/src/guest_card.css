@@ -24,12 +24,12 @@ h2 { font-size: clamp(1.1rem, 1.8vw, 1.5rem); line-height: 1; }
 .request { display: flex; flex-wrap: wrap; gap: 4px; list-style: none; margin: 0; padding: 0; }
 .request li { background: var(--gold); border-radius: 7px; font-weight: 700; margin: 0; padding: 3px 9px; }
 
-/* In a small window, this card pushes the workbench out of sight. */
+/* These repeat the workbench, which this card can push out of sight. app.css says when it can't. */
 .so-far, .readings { font-size: 0.9rem; line-height: 1.1; }
-.readings { display: flex; font-variant-numeric: tabular-nums; gap: 14px; }
+.so-far { display: var(--card-figures, block); }
+.readings { display: var(--card-figures, flex); font-variant-numeric: tabular-nums; gap: 14px; }
 .stirs { margin-left: auto; }
 .alarmed { color: #a3302c; font-weight: 700; }
-@media (min-width: 860px) and (min-height: 800px) { .so-far, .readings { display: none; } }
 
 .worn { align-items: center; color: var(--faint-ink); display: flex; flex-wrap: wrap; font-size: 0.8rem; gap: 3px 10px; min-height: 22px; }
 .keepsake { align-items: center; color: var(--ink); display: flex; gap: 4px; }

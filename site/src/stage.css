@@ -1,3 +1,4 @@
+/* app.css sets the variables that go by the window's size. */
 .stage {
   border-radius: 14px 14px 0 0;
   cursor: pointer;
@@ -13,35 +14,28 @@
 }
 .stage:focus-visible { outline: 2px solid var(--faint); outline-offset: 0; }
 
-.stage svg { display: block; height: auto; max-height: var(--stage-height, max(260px, 100svh - 170px)); width: 100%; }
+.stage svg { display: block; height: auto; max-height: var(--stage-height); width: 100%; }
 
 .theater { align-self: start; background: var(--panel); border-radius: 14px; }
-.prompt { align-items: center; display: flex; gap: 12px; min-height: 68px; padding: 4px 18px; }
-.advice { color: var(--paper); flex: 1; font: clamp(1rem, 1.7vw, 1.25rem) / 1.2 var(--font-heading); }
+.prompt { align-items: center; display: flex; gap: var(--prompt-gap, 12px); min-height: 68px; padding: 4px var(--prompt-padding, 18px); }
+.advice { color: var(--paper); flex: 1; font: var(--advice-size, clamp(1rem, 1.7vw, 1.25rem)) / 1.2 var(--font-heading); }
 
-/* The result stands beside the tie, or across it where there's no room. Presses go through it. */
-.proscenium { container-type: inline-size; position: relative; }
+/* The result lies across the foot of the stage. On a wide stage it keeps to the corner, and on one
+   that's also tall it stands up beside the tie. Presses go through it. */
+.proscenium { container: var(--stage-shape) / inline-size; position: relative; }
 .proscenium .result {
   animation: deal 0.4s 0.25s cubic-bezier(0.3, 1.5, 0.5, 1) backwards;
   box-shadow: 0 8px 28px #12152e88;
-  inset: auto 4% 4% auto;
+  grid-template-columns: var(--result-picture, 112px) 1fr;
+  inset: auto 8px 8px;
   pointer-events: none;
   position: absolute;
-  rotate: 2deg;
-  width: 260px;
 }
-@container (max-width: 600px) {
-  .proscenium .result { grid-template-columns: 112px 1fr; inset: auto 8px 8px; rotate: none; width: auto; }
+@container (width > 600px) {
+  .proscenium .result { inset: auto 4% 4% auto; }
 }
-@media (max-height: 640px) {
-  .proscenium .result { grid-template-columns: 112px 1fr; rotate: none; width: auto; }
-}
-
-/* An evening in a small window, as in style.css. */
-@media (width < 860px), (height < 600px) {
-  :global(.out) .prompt { gap: 8px; padding-inline: 10px; }
-  :global(.out) .advice { font-size: 1rem; }
-  :global(.out) .proscenium .result { grid-template-columns: 84px 1fr; rotate: none; width: auto; }
+@container tall (width > 600px) {
+  .proscenium .result { grid-template-columns: none; rotate: 2deg; width: 260px; }
 }
 
 @keyframes deal { from { opacity: 0; scale: 0.7; } }
