@@ -1,6 +1,6 @@
-import test_tabs { BrowserTab, css, wait }
+import test_tabs { css, wait }
 import ./helpers { codes_up_to }
-import ./player { attend, open_game_with, tie_knot, wrap }
+import ./player { attend, clerks_knots, open_game_with, wrap }
 
 with test_tabs
 
@@ -32,24 +32,6 @@ test "the longest tie and the fullest page fit a small phone" {
   expect 0.0 <= tab.bounding_box(css("#stage")).y < 200.0
 }
 
-fn is_all_in_view(tab: BrowserTab) -> Bool {
-  boxes = tab.bounding_boxes(css("#stage, .clock, .request, .speech, .so-far, .readings"))
-  boxes.size == 6
-    and boxes.all(box => box.y >= 0.0 and box.y + box.height <= 800.0)
-    and not tab.overflows_horizontally(css("html"))
-}
-
-test "a phone shows the swing, the clock, the request and the guest's words together" {
-  set_time_limit(180s)
-  tab = open_game_with(codes_up_to(9))
-  tab.resize(390, 800)
-  attend(tab, :coronation)
-  expect is_all_in_view(tab)
-  tie_knot(tab, "CRLRC")
-  expect tab.count(css(".refused")) == 1 and is_all_in_view(tab)
-  expect tab.texts(css(".so-far")) == ["5 wraps so far CRLRC"]
-}
-
 test "the rules explain evenings" {
   tab = open_game_with("")
   expect tab.texts(css("#rules dt"))[5..] == [
@@ -67,7 +49,7 @@ test "random clicks and keys break nothing" {
 
 test "random clicks and keys break no evening" {
   set_time_limit(180s)
-  tab = open_game_with("LRLC CLRC LRC")
+  tab = open_game_with(clerks_knots)
   attend(tab)
   tab.run_random_steps(30)
   expect tab.count(css("#stage")) == 1

@@ -88,7 +88,7 @@ test "there's no guide during an evening, and one that was begun comes back afte
 
 test "a promotion that's won during an evening changes the rank at once, and the rest after it" {
   set_time_limit(120s)
-  tab = open_game_with("LRLC CLRC LRC LCLRC LRLRC")
+  tab = open_game_with("{clerks_knots} LCLRC LRLRC")
   attend(tab)
   tie_knot(tab, "RLC")
   expect tab.texts(css(".rank b")) == ["Manager"]

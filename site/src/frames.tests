@@ -1,6 +1,6 @@
 import test_tabs { css, wait }
 import ./attempt { Attempt, Move }
-import ./player { drawn_wraps, open_game, wrap }
+import ./player { drawn_wraps, open_game, untie, wrap }
 
 with test_tabs
 
@@ -31,8 +31,9 @@ test "at any frame rate, a press tries the tuck just when it lasts 0.55 s" {
       // A tuck slips on a tie that has no wraps.
       (wraps, stirs) = if length < 550ms { (1, 0) } else { (0, 1) }
       expect drawn_wraps(tab).size == wraps and tab.is_visible("Stirs: {stirs} of 3")
-      tab.click("Untie")
-      wait(if frame_rate < 10 { 1500ms } else { 500ms })  // A rest is slower when frames are few.
+
+      // A rest is slower when frames are few.
+      untie(tab, waiting: if frame_rate < 10 { 1500ms } else { 500ms })
       tab.hover(css("#stage"))
     }
   }

@@ -1,7 +1,9 @@
 import json
 import test_tabs { BrowserTab, css, wait }
 import ./helpers { collection_of }
-import ./player { drawn_wraps, open_game, open_game_with, tie_knot, tuck, wrap }
+import ./player {
+  clerks_knots, drawn_wraps, move_to_chromium, open_game, open_game_with, tie_knot, tuck, wrap,
+}
 
 with test_tabs
 
@@ -25,7 +27,7 @@ test "a double click on Guide me leaves the guided knot to be begun" {
 
   // The first click scrolls the stage to where the tile was.
   tab.hover("Guide me through LRC")
-  expect tab.bounding_box("Guide me through LRC").height > 0.0  // Only Chromium scrolls.
+  move_to_chromium(tab)  // Only Chromium scrolls.
   for _ in 0..2 {
     tab.pointer_down()
     tab.pointer_up()
@@ -121,7 +123,7 @@ test "a long press that begins in a try's opening rest still tries the tuck" {
 test "a longer tie that's earned in another tab doesn't cut short a try's opening rest" {
   tab = open_game_with("LRLC CLRC")
   tab.click("Untie")
-  tab.store(:local, "collection", json.encode(collection_of("LRLC CLRC LRC")))
+  tab.store(:local, "collection", json.encode(collection_of(clerks_knots)))
   tab.click(css("#stage"))
   expect tab.has_text(css(".lengths"), "= 80 cm") and is_untouched(tab)
 }

@@ -1,8 +1,9 @@
 import test_tabs { BrowserTab, css, wait }
+import ./career { Occasion }
 import ./helpers { codes_up_to }
 import ./player {
-  an_answer, announced, attend, clerks_knots, drawn_wraps, leave, next_try, open_game_with,
-  please_everyone, reach_the_host, tie_knot, tuck, wrap,
+  Holder, an_answer, announced, attend, clerks_knots, drawn_wraps, hold_on, leave, next_try,
+  open_game_with, please_everyone, reach_the_host, tie_knot, tuck, untie, wrap,
 }
 
 with test_tabs
@@ -15,16 +16,24 @@ fn at_the_interview() -> BrowserTab {
 
 fn clock(tab: BrowserTab) -> Text { tab.texts(css(".clock"))[0] }
 
-test "a guest says all that's wrong with a knot, which is collected all the same" {
-  set_time_limit(120s)
-  tab = at_the_interview()
-  request: List<Text> = ["4 wraps", "More cloth on the left"]
+fn asked(tab: BrowserTab) -> Text { tab.texts(css(".request li")).join(", ") }
+
+// Attends again and again, until the first guest's request begins with these terms.
+fn attend_until_asked(tab: BrowserTab, terms: Str, occasion: Occasion = :interview) {
   for _ in 0..100 {
-    if tab.texts(css(".request li")) == request { break }
+    attend(tab, occasion)
+    if asked(tab).starts_with(terms) { return }
     leave(tab)
-    attend(tab)
   }
 
+  panic("nobody asked for {terms}")
+}
+
+test "a guest says all that's wrong with a knot, which is collected all the same" {
+  set_time_limit(120s)
+  tab = open_game_with(clerks_knots)
+  request = "4 wraps, More cloth on the left"
+  attend_until_asked(tab, request)
   for (code, speech) in [
     ("RLRC", "Its heavier side isn't the left."),
     ("LRC", "It has 3 wraps, not 4. Its heavier side isn't the left."),
@@ -32,7 +41,7 @@ test "a guest says all that's wrong with a knot, which is collected all the same
     tie_knot(tab, code)
     expect tab.texts(css(".speech")) == [speech] and tab.is_visible("Collection: 4")
     next_try(tab)
-    expect tab.texts(css(".request li")) == request and tab.is_visible("Guest 1 of 3")
+    expect asked(tab) == request and tab.is_visible("Guest 1 of 3")
     expect tab.is_visible("Stirs: 0 of 3") and tab.is_visible("No knot has pleased yet.")
   }
 
@@ -41,19 +50,16 @@ test "a guest says all that's wrong with a knot, which is collected all the same
   expect tab.texts(css(".worn .code")) == ["CRLC"] and drawn_wraps(tab, within: ".worn") == "CRLC"
 
   // Untie goes on as a press does.
-  tab.click("Untie")
-  wait(500ms)
+  untie(tab)
   tie_knot(tab, "CRLC")
   expect tab.is_visible("Guest 2 of 3") and tab.has_text(css(".speech"), "already been worn")
 }
 
 test "stirs last all evening, and the third ends it" {
   set_time_limit(120s)
-  tab = open_game_with("LRLC CLRC LRC")
-  attend(tab)
+  tab = at_the_interview()
   wrap(tab, "LL")
-  tab.click("Untie")
-  wait(500ms)
+  untie(tab)
   answer = an_answer(tab)
   tie_knot(tab, answer)
   next_try(tab)
@@ -102,8 +108,6 @@ test "the clock stops between tries and in a hidden tab, and then goes on" {
   if pause == :hidden_tab { expect clock(tab) == "1:29" }
 }
 
-type Holder = space | enter | mouse | finger
-
 test "a ring that the clock beats tucks nothing, and letting go leaves the news showing" {
   set_time_limit(180s)
   holder = each(Holder.all)
@@ -115,26 +119,9 @@ test "a ring that the clock beats tucks nothing, and letting go leaves the news 
   tab.set_frame_rate(12)
   while clock(tab) != "0:01" { wait(100ms) }
   wait(700ms)
-  match holder {
-    :space | :enter => tab.key_down(holder.name)
-    :mouse => {
-      tab.hover(css("#stage"))
-      tab.pointer_down()
-    }
-    :finger => tab.finger_down(css("#stage"), 600.0, 520.0)  // The news's button comes up here.
-  }
 
-  for _ in 0..5 {
-    wait(500ms)
-    if holder is :space | :enter { tab.key_repeat(holder.name) }
-  }
-
-  match holder {
-    :space | :enter => tab.key_up(holder.name)
-    :mouse => tab.pointer_up()
-    :finger => tab.finger_up()
-  }
-
+  // The news's button comes up under the finger.
+  hold_on(tab, css("#stage"), holder, 25, touching: (600.0, 520.0))
   wait(500ms)
   expect announced(tab) == "Time ran out!" and clock(tab) == "0:00"
   expect tab.is_visible("Collection: 3") and tab.count(css(".knot-card")) == 0
@@ -181,8 +168,6 @@ test "guests come one at a time, each with a picture and a line, and show what t
   expect tab.count(css(".visitor")) == 0
 }
 
-fn asked(tab: BrowserTab) -> Text { tab.texts(css(".request li")).join(", ") }
-
 test "the Founder is marked as the host, and is pleased by a Four-in-Hand from memory" {
   set_time_limit(120s)
   tab = at_the_interview()
@@ -202,8 +187,7 @@ test "only a refusal spells out the classic, and its letters stay until the even
   tab = at_the_interview()
   reach_the_host(tab)
   wrap(tab, "LL")
-  tab.click("Untie")
-  wait(500ms)
+  untie(tab)
   expect tab.is_visible("Stirs: 1 of 3") and asked(tab) == hidden
   wrap(tab, "RLRL")
   expect tab.has_text(css(".advice"), "The cloth ran out") and asked(tab) == hidden
@@ -215,8 +199,7 @@ test "only a refusal spells out the classic, and its letters stay until the even
   next_try(tab)
   expect asked(tab) == spelled_out
   wrap(tab, "L")
-  tab.click("Untie")
-  wait(500ms)
+  untie(tab)
   expect asked(tab) == spelled_out
   tie_knot(tab, "LRLC")
   expect tab.texts(css(".speech")) == ["Just what I asked for!"] and asked(tab) == spelled_out
@@ -231,13 +214,8 @@ test "only a refusal spells out the classic, and its letters stay until the even
 
 test "a host whose classic has been worn says so, and can still be pleased" {
   set_time_limit(120s)
-  tab = at_the_interview()
-  for _ in 0..100 {
-    if asked(tab) == "4 wraps, More cloth on the left" { break }
-    leave(tab)
-    attend(tab)
-  }
-
+  tab = open_game_with(clerks_knots)
+  attend_until_asked(tab, "4 wraps, More cloth on the left")
   tie_knot(tab, "LRLC")
   next_try(tab)
   tie_knot(tab, an_answer(tab))
@@ -256,13 +234,7 @@ fn advice(tab: BrowserTab) -> Text { tab.texts(css(".advice"))[0] }
 test "the line under the stage goes by the guest's number of wraps, and Untie is only advice" {
   set_time_limit(120s)
   tab = open_game_with(codes_up_to(7))
-  attend(tab, :opera)
-  for _ in 0..100 {
-    if asked(tab).starts_with("7 wraps") { break }
-    leave(tab)
-    attend(tab, :opera)
-  }
-
+  attend_until_asked(tab, "7 wraps", occasion: :opera)
   wrap(tab, "LR")
   expect advice(tab) == "Keep wrapping. That's 2 of the 7 wraps."
   wrap(tab, "CLRCC")

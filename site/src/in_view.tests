@@ -3,7 +3,7 @@ import test_tabs { BrowserTab, css, wait }
 import ./helpers { codes_up_to }
 import ./player {
   an_answer, attend, clerks_knots, drawn_wraps, next_try, open_game_with, shown_request, shown_worn,
-  tie_knot, tuck, wrap,
+  tie_knot, tuck, untie, wrap,
 }
 
 with test_tabs
@@ -16,27 +16,36 @@ fn at_the_coronation(size: (Int, Int)) -> BrowserTab {
   tab
 }
 
-// The parts of an evening that aren't wholly inside a window of this size, or are under a notice.
+// The parts of an evening that are missing, not wholly inside a window of this size, or under a
+// notice.
 fn out_of_view(tab: BrowserTab, size: (Int, Int)) -> List<Text> {
   // The wall behind the swing may be under a notice, but the swing may not.
   var parts: List<Text> = [".prompt button", ".clock", ".request", ".speech"]
   parts.push(if tab.count(css(".result")) > 0 { ".result" } else { ".region" })
 
-  // The card has the stirs and each side's cloth, or else the workbench does.
-  parts.push(if tab.is_visible(css(".readings")) { ".readings" } else { ".workbench" })
+  // The card has the wraps so far, the stirs and each side's cloth, or else the workbench does.
+  if tab.is_visible(css(".readings")) {
+    parts.extend([".so-far", ".readings"])
+  } else {
+    parts.push(".workbench")
+  }
+
   notice = if tab.count(css("#notices p")) > 0 {
     some(tab.bounding_box(css("#notices p")))
   } else {
     none
   }
 
-  (parts + ["#stage"]).filter(part => tab.bounding_boxes(css(part)).any(box => {
-    box.x < 0.0
-      or box.y < 0.0
-      or box.x + box.width > F64(size.0)
-      or box.y + box.height > F64(size.1)
-      or (part != "#stage" and notice?.overlaps(box) == true)
-  }))
+  (parts + ["#stage"]).filter(part => {
+    boxes = tab.bounding_boxes(css(part))
+    boxes.is_empty() or boxes.any(box => {
+      box.x < 0.0
+        or box.y < 0.0
+        or box.x + box.width > F64(size.0)
+        or box.y + box.height > F64(size.1)
+        or (part != "#stage" and notice?.overlaps(box) == true)
+    })
+  })
 }
 
 // These are the least and the most of each layout, and some real screens between them.
@@ -58,14 +67,29 @@ fn expect_all_in_view(tab: BrowserTab, size: (Int, Int)) {
   tab.resize(size.0, size.1)
 }
 
+test "a phone shows the swing, the clock, the request and the guest's words together" {
+  set_time_limit(180s)
+  size = (390, 800)
+  tab = open_game_with(codes_up_to(9))
+  tab.resize(size.0, size.1)
+  attend(tab, :coronation)
+  for is_refused in [false, true] {
+    if is_refused { tie_knot(tab, "CRLRC") }
+    expect tab.count(css(".refused")) == (if is_refused { 1 } else { 0 })
+      and tab.is_visible(css(".readings"))
+    expect out_of_view(tab, size) == [] and not tab.overflows_horizontally(css("html"))
+  }
+
+  expect tab.texts(css(".so-far")) == ["5 wraps so far CRLRC"]
+}
+
 test "a short screen shows all of an evening, through Untie, a refusal and the next guest" {
   set_time_limit(5m)
   size = each((360, 600), (390, 664), (660, 340), (844, 390), (850, 700))
   tab = at_the_coronation(size)
   expect out_of_view(tab, size) == []
   wrap(tab, "L")
-  tab.click("Untie")
-  wait(500ms)
+  untie(tab)
   expect out_of_view(tab, size) == []
   tie_knot(tab, "LRC")
   expect tab.count(css(".refused")) == 1 and tab.count(css(".result")) == 1

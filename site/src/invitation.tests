@@ -1,6 +1,6 @@
 import test_tabs { css, wait }
 import ./helpers { codes_up_to }
-import ./player { drawn_wraps, open_game, open_game_with, tie_knot, wrap }
+import ./player { drawn_wraps, open_game, open_game_with, tie_knot, untie, wrap }
 
 with test_tabs
 
@@ -50,8 +50,7 @@ test "meeting it brings one promotion, and a longer tie" {
   expect tab.attribute(css(".dream"), "data-occasion") == "board_meeting"
   wrap(tab, "LRLRC")
   expect tab.texts(css(".lengths")) == ["Knot 50 cm + tail 30 cm = 80 cm of cotton"]
-  tab.click("Untie")
-  wait(1s)
+  untie(tab, waiting: 1s)
   expect not tab.is_visible("Promoted to Junior Clerk!")
 }
 
@@ -60,8 +59,7 @@ test "a reload keeps the rank, drops the knot in progress, and repeats no promot
   wrap(tab, "RL")
   tab.reload()
   expect tab.texts(css(".rank b")) == ["Junior Clerk"] and drawn_wraps(tab) == ""
-  tab.click("Untie")
-  wait(1s)
+  untie(tab, waiting: 1s)
   expect not tab.is_visible("Promoted to Junior Clerk!")
 }
 

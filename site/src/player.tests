@@ -35,6 +35,9 @@ pub fn undo_saves(tab: BrowserTab, back_to: Str?) {
   tab.reload()
 }
 
+// A test begins in a simulated browser, and moves to Chromium once it measures something.
+pub fn move_to_chromium(tab: BrowserTab) { expect tab.bounding_box(css("#stage")).height > 0.0 }
+
 pub fn wait_for_swing(tab: BrowserTab, region: Region) {
   for _ in 0..100 {
     if tab.attribute(css(".region.aimed"), "data-region") == region.name { return }
@@ -62,6 +65,44 @@ pub fn tuck(tab: BrowserTab) {
 pub fn tie_knot(tab: BrowserTab, code: Str) {
   wrap(tab, code)
   tuck(tab)
+}
+
+// The usual wait outlasts the next try's opening rest.
+pub fn untie(tab: BrowserTab, waiting: Duration = 500ms) {
+  tab.click("Untie")
+  wait(waiting)
+}
+
+pub type Holder = space | enter | mouse | finger
+
+// Holds for so many tenths of a second. A key repeats meanwhile, as on a real keyboard. The mouse
+// goes to the target's middle, and a finger to `touching`.
+pub fn hold_on(
+  tab: BrowserTab,
+  target: Str,
+  holder: Holder,
+  tenths: Int,
+  touching: (F64, F64) = (20.0, 10.0),
+) {
+  match holder {
+    :space | :enter => tab.key_down(holder.name)
+    :mouse => {
+      tab.hover(target)
+      tab.pointer_down()
+    }
+    :finger => tab.finger_down(target, touching.0, touching.1)
+  }
+
+  for _ in 0..tenths {
+    wait(100ms)
+    if holder is :space | :enter { tab.key_repeat(holder.name) }
+  }
+
+  match holder {
+    :space | :enter => tab.key_up(holder.name)
+    :mouse => tab.pointer_up()
+    :finger => tab.finger_up()
+  }
 }
 
 // Reads the wraps back from the bands of the knot that's drawn in an element.

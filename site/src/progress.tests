@@ -1,6 +1,6 @@
 import test_tabs { BrowserTab, css, wait }
 import ./helpers { codes_up_to }
-import ./player { open_game, open_game_with, tie_knot, undo_saves }
+import ./player { open_game, open_game_with, tie_knot, undo_saves, untie }
 
 with test_tabs
 
@@ -146,8 +146,7 @@ test "whatever becomes of the save between visits, the knots and the rank come b
   undo_saves(tab, left_behind)
   expect tab.is_visible("Collection: 3") and tab.stored(:local, "collection") == whole
   expect tab.texts(css(".rank b")) == ["Junior Clerk"] and tab.is_visible("The Board Meeting")
-  tab.click("Untie")
-  wait(1s)
+  untie(tab, waiting: 1s)
   expect tab.count(css("dialog")) == 0
 }
 

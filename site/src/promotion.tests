@@ -2,14 +2,17 @@ import json
 import sim { always }
 import test_tabs { BrowserTab, becomes_true, css, wait }
 import ./helpers { collection_of }
-import ./player { announced, drawn_wraps, open_game, open_game_with, tie_knot, undo_saves }
+import ./player {
+  Holder, announced, clerks_knots, drawn_wraps, hold_on, move_to_chromium, open_game,
+  open_game_with, tie_knot, undo_saves, untie,
+}
 
 with test_tabs
 
 const first_promotion = "Promoted to Junior Clerk!"
 
-// Stops just after the winning tuck.
-fn win_the_interview() -> BrowserTab {
+// Stops just after the tuck that wins the interview.
+fn tie_the_winning_knot() -> BrowserTab {
   tab = open_game_with("LRLC CLRC")
   tie_knot(tab, "LRC")
   tab
@@ -22,7 +25,7 @@ fn go_on(tab: BrowserTab) {
 }
 
 test "a promotion is announced at each reload, until it's accepted" {
-  tab = win_the_interview()
+  tab = tie_the_winning_knot()
   for _ in 0..2 {
     tab.reload()
     expect announced(tab) == first_promotion
@@ -36,7 +39,7 @@ test "a promotion is announced at each reload, until it's accepted" {
 }
 
 test "a second press, straight after going on, leaves the promotion showing" {
-  tab = win_the_interview()
+  tab = tie_the_winning_knot()
   tab.press("space")
   wait(250ms)
   tab.press("space")
@@ -47,7 +50,7 @@ test "a second press, straight after going on, leaves the promotion showing" {
 }
 
 test "a collection from before acceptances were saved announces nothing that it had won" {
-  tab = open_game_with("LRLC CLRC LRC")
+  tab = open_game_with(clerks_knots)
   wait(1s)
   expect tab.texts(css(".rank b")) == ["Junior Clerk"] and announced(tab) is none
 }
@@ -73,7 +76,7 @@ fn come_back_after(mishap: Mishap, tab: BrowserTab) -> BrowserTab {
 test "however a visit ends, the next announces a promotion just if it wasn't accepted" {
   set_time_limit(120s)
   mishap = each(Mishap.all)
-  var tab = win_the_interview()
+  var tab = tie_the_winning_knot()
 
   // The first visit ends before the story has been shown, and the second while it's showing.
   for _ in 0..2 {
@@ -90,41 +93,16 @@ test "however a visit ends, the next announces a promotion just if it wasn't acc
   expect tab.texts(css(".rank b")) == ["Junior Clerk"]
 }
 
-type Button = space | enter | mouse | finger
-
-// A key repeats while it's held, as on a real keyboard.
-fn press_accept(tab: BrowserTab, button: Button, tenths: Int) {
-  match button {
-    :space | :enter => tab.key_down(button.name)
-    :mouse => {
-      tab.hover("Accept graciously")
-      tab.pointer_down()
-    }
-    :finger => tab.finger_down("Accept graciously", 20.0, 10.0)
-  }
-
-  for _ in 0..tenths {
-    wait(100ms)
-    if button is :space | :enter { tab.key_repeat(button.name) }
-  }
-
-  match button {
-    :space | :enter => tab.key_up(button.name)
-    :mouse => tab.pointer_up()
-    :finger => tab.finger_up()
-  }
-}
-
 test "a press of any kind accepts a promotion just if it begins after the first second" {
   set_time_limit(120s)
-  button = each(Button.all)
-  tab = win_the_interview()
+  holder = each(Holder.all)
+  tab = tie_the_winning_knot()
   go_on(tab)
 
   // These begin 0, 0.5, 0.95, 0.95 and 1.15 s after the promotion appears.
   for index, (delay, tenths) in [(0ms, 0), (500ms, 0), (450ms, 0), (0ms, 2), (0ms, 1)] {
     wait(delay)
-    press_accept(tab, button, tenths)
+    hold_on(tab, "Accept graciously", holder, tenths)
     expect (index, announced(tab) is none) == (index, index == 4)
     expect drawn_wraps(tab) == "" and tab.has_text(css(".stirs"), "0 of 3")
   }
@@ -152,7 +130,7 @@ test "a promotion that's accepted in one tab is shown in no other" {
 }
 
 test "a tab that didn't hear of an acceptance neither announces it nor undoes it" {
-  tab = win_the_interview()
+  tab = tie_the_winning_knot()
   tab.store(:unsent, "accepted-promotions", "1", is_heard: false)
   tab.press("space")
   always(() => announced(tab) is none, () => wait(1s))
@@ -166,14 +144,13 @@ test "an idle second tab takes the longer tie, and leaves the story until its ne
   second = open_game()
   tie_knot(first, "LRC")
   expect second.has_text(css(".lengths"), "= 80 cm") and announced(second) is none
-  second.click("Untie")
-  wait(1s)
+  untie(second, waiting: 1s)
   expect announced(second) == first_promotion
 }
 
 test "an older collection's next promotion is announced, and its earlier one never is" {
   tab = open_game()
-  old_save = json.encode(collection_of("LRLC CLRC LRC LCLRC RLRLC"))
+  old_save = json.encode(collection_of("{clerks_knots} LCLRC RLRLC"))
   tab.store(:local, "collection", old_save, is_heard: false)
   tie_knot(tab, "LRC")
   tab.reload()
@@ -198,12 +175,12 @@ test "a promotion is announced when a crash gives back its knot just after the p
   tab = open_game_with("LRLC CLRC")
   wait(100ms)
   tab.store(:unsent, "accepted-promotions", "0")
-  tab.store(:unsent, "spare-collection", json.encode(collection_of("LRLC CLRC LRC")))
+  tab.store(:unsent, "spare-collection", json.encode(collection_of(clerks_knots)))
   expect announced(tab) == first_promotion
 }
 
 test "with the storage full, a promotion is accepted once, and that's saved with the next tuck" {
-  tab = win_the_interview()
+  tab = tie_the_winning_knot()
   tab.set_storage_full(true)
   go_on(tab)
   tab.press("escape")
@@ -215,7 +192,7 @@ test "with the storage full, a promotion is accepted once, and that's saved with
 }
 
 test "time in a hidden tab isn't part of a promotion's first second" {
-  tab = win_the_interview()
+  tab = tie_the_winning_knot()
   tab.reload()
   tab.hide()
   wait(5s)
@@ -230,7 +207,7 @@ test "time in a hidden tab isn't part of a promotion's first second" {
 
 test "after a stray click beside its button, Space still accepts a promotion" {
   set_time_limit(120s)
-  tab = win_the_interview()
+  tab = tie_the_winning_knot()
   go_on(tab)
   tab.point_at(css(".story"), 20.0, 10.0)
   tab.pointer_down()
@@ -243,10 +220,8 @@ test "after a stray click beside its button, Space still accepts a promotion" {
 test "a key that goes down with Ctrl, Alt or Meta neither goes on nor accepts a promotion" {
   set_time_limit(120s)
   shortcuts = ["ctrl", "alt", "meta"].flat_map(held => ["{held}+space", "{held}+enter"])
-  tab = win_the_interview()
-
-  // Only Chromium lets these keys click a button.
-  expect tab.bounding_box(css("#stage")).height > 0.0
+  tab = tie_the_winning_knot()
+  move_to_chromium(tab)  // Only Chromium lets these keys click a button.
   for keys in shortcuts { tab.press(keys) }
   expect tab.is_visible("New discovery!")
   go_on(tab)

@@ -1,6 +1,6 @@
 import test_tabs { BrowserTab, TabStorageArea, css, wait }
 import ./player {
-  announced, attend, next_try, open_game, open_game_with, please_everyone, tie_knot,
+  announced, attend, clerks_knots, next_try, open_game, open_game_with, please_everyone, tie_knot,
 }
 
 with test_tabs
@@ -30,8 +30,8 @@ fn reload_quietly(tab: BrowserTab) {
   if tab.attribute("Sound", "aria-pressed") == "true" { tab.click("Sound") }
 }
 
-fn win_the_interview(tab: BrowserTab) {
-  for code in ["LRLC", "CLRC", "LRC"] {
+fn rise_to_clerk(tab: BrowserTab) {
+  for code in clerks_knots.words() {
     tie_knot(tab, code)
     next_try(tab)
   }
@@ -43,7 +43,7 @@ fn win_the_interview(tab: BrowserTab) {
 test "clearing the site's data under an open game, and reloading, starts afresh" {
   set_time_limit(120s)
   tab = open_game()
-  win_the_interview(tab)
+  rise_to_clerk(tab)
   attend(tab)
   please_everyone(tab)
   expect standing(tab).ends_with("Gold medal")
@@ -51,7 +51,7 @@ test "clearing the site's data under an open game, and reloading, starts afresh"
   reload_quietly(tab)
   expect standing(tab) == new_game
 
-  win_the_interview(tab)
+  rise_to_clerk(tab)
   tab.store(:local, "collection", none)
   tab.reload()
   expect standing(tab) == "Junior Clerk, Collection: 3, No medal"

@@ -1,6 +1,6 @@
 import test_tabs { BrowserTab, css, wait }
 import ./knot { Region }
-import ./player { drawn_wraps, open_game, tuck, wait_for_swing, wrap }
+import ./player { drawn_wraps, move_to_chromium, open_game, tuck, untie, wait_for_swing, wrap }
 
 with test_tabs
 
@@ -182,8 +182,7 @@ test "whatever another input does meanwhile, a long press tries its one tuck" {
     wait(500ms)
     if is_key { tab.key_up("space") } else { tab.pointer_up() }
     expect (meddling, mood(tab), drawn_wraps(tab)) == (meddling, some("troubled"), "")
-    tab.click("Untie")
-    wait(500ms)
+    untie(tab)
   }
 }
 
@@ -222,8 +221,7 @@ test "wherever the page and the focus are, a key wraps just when a third of the 
   tab.resize(1280, 600)
   (key, has_focus) = each(("space", false), ("enter", true))
   for (share, wraps) in [(0.9, 1), (0.4, 1), (0.25, 0), (-0.2, 0)] {
-    tab.click("Untie")
-    wait(500ms)
+    untie(tab)
     if not has_focus { tab.click(css("h1")) }
     stage = tab.bounding_box(css("#stage"))
     tab.scroll_by(css("#stage"), 0.0, stage.y + (1.0 - share) * stage.height)
@@ -237,8 +235,7 @@ test "the advice says when the cloth has run out, and Untie gives Space back to 
   tab = open_game()
   wrap(tab, "LRLR")
   expect tab.has_text(css(".advice"), "The cloth ran out")
-  tab.click("Untie")
-  wait(500ms)
+  untie(tab)
   wrap(tab, "C")
   expect drawn_wraps(tab) == "C"
 }
@@ -256,7 +253,7 @@ test "leaving the tab in the middle of a press drops the press" {
 test "leaving the window in the middle of a press drops the press, although the page still shows" {
   set_time_limit(120s)
   tab = open_game()
-  expect tab.bounding_box(css("#stage")).height > 0.0  // Only Chromium has a window to leave.
+  move_to_chromium(tab)  // Only Chromium has a window to leave.
   tab.key_down("space")
 
   // Five controls come before the stage, and the sixth step leaves the page.
@@ -314,8 +311,7 @@ test "a key presses just if Ctrl, Alt and Meta are up as it goes down, whatever 
       }
 
       expect drawn_wraps(tab).size == wraps and mood(tab) == expected_mood
-      tab.click("Untie")
-      wait(500ms)
+      untie(tab)
     }
   }
 }
