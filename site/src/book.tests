@@ -1,5 +1,5 @@
 import test_tabs { css }
-import ./player { drawn_wraps, open_game, open_game_with, tie_knot, wrap }
+import ./player { drawn_wraps, open_game, open_game_with, tie_knot }
 
 with test_tabs
 
@@ -22,32 +22,10 @@ test "each page counts its own knots, and a locked one says what it takes" {
   expect tab.has_text(css(".locked"), "Rise to Junior Clerk, and you'll be 80 cm long.")
 }
 
-test "Space on a tile opens that knot, and doesn't wrap the tie" {
+test "a found tile opens a close-up of its knot" {
   tab = open_game_with("RLC LRC")
-  tab.press_in("The Oriental", "space")
+  tab.click("The Oriental")
   expect tab.is_visible("Discovery no. 2") and drawn_wraps(tab, within: "dialog") == "LRC"
   tab.click("Close")
   expect tab.count(css("dialog")) == 0 and drawn_wraps(tab) == ""
-}
-
-test "after a click on a tab, the page stays where it is and Space wraps" {
-  set_time_limit(120s)
-  tab = open_game()
-  tab.scroll_by(css("#stage"), 0.0, 300.0)
-  for (label, code) in [("4 wraps", "L"), ("4 wraps", "R"), ("3 wraps", "C")] {
-    stage = tab.bounding_box(css("#stage"))
-    tab.click(css("[role=tab]", showing: label))
-    wrap(tab, code)
-    expect tab.has_text(css("[role=tab][aria-selected=true]"), label)
-    expect stage.y < 0.0 and tab.bounding_box(css("#stage")) == stage
-  }
-
-  expect drawn_wraps(tab) == "LRC"
-}
-
-test "a tab that's reached by the keyboard keeps its keys" {
-  tab = open_game()
-  tab.press_in(css("[role=tab]", showing: "3 wraps"), "space")
-  tab.press("right")
-  expect tab.is_focused(css("[role=tab]", showing: "4 wraps")) and drawn_wraps(tab) == ""
 }

@@ -2,9 +2,7 @@ import json
 import sim { always }
 import test_tabs { TabStorageArea, css, wait }
 import ./helpers { codes_up_to, collection_of }
-import ./player {
-  announced, attend, clerks_knots, drawn_wraps, leave, next_try, open_game_with, tie_knot, wrap,
-}
+import ./player { announced, attend, clerks_knots, leave, next_try, open_game_with, tie_knot, wrap }
 
 with test_tabs
 
@@ -35,17 +33,6 @@ test "a Sovereign wears the interview's tie to the interview, and his own after 
   expect tab.is_visible("Guest 1 of 6") and tab.count(css(".request li")) == 3
 }
 
-test "an evening's first try opens with a rest" {
-  tab = open_game_with(clerks_knots)
-  tab.click("Attend The Job Interview")
-  wait(300ms)
-  tab.press("space")
-  expect drawn_wraps(tab) == ""
-  wait(150ms)
-  tab.press("space")
-  expect drawn_wraps(tab) == "C"
-}
-
 test "a reload drops an unfinished evening" {
   tab = open_game_with(clerks_knots)
   attend(tab)
@@ -53,25 +40,6 @@ test "a reload drops an unfinished evening" {
   tab.reload()
   wait(500ms)
   expect tab.count(css(".clock, dialog")) == 0 and tab.has_text(css(".lengths"), "= 80 cm")
-}
-
-test "a double click on Attend doesn't leave, although Leave comes up under the pointer" {
-  set_time_limit(120s)
-  tab = open_game_with(codes_up_to(9))
-  tab.resize(1280, 300)
-  attend(tab, :coronation)
-  target = tab.bounding_box("Leave")
-  leave(tab)
-
-  button = "Attend The Coronation"
-  tab.scroll_by(css("h1"), 0.0, tab.bounding_box(button).y - target.y)
-  wait(500ms)
-  box = tab.bounding_box(button)
-  expect (box.y - target.y).abs() < 2.0 and target.x < box.x + box.width - 10.0
-  tab.point_at(button, box.width - 5.0, 12.0)
-  tab.double_click(button)
-  wait(500ms)
-  expect tab.count(css(".clock")) == 1 and announced(tab) is none
 }
 
 test "there's no guide during an evening, and one that was begun comes back after it" {

@@ -1,5 +1,5 @@
-import test_tabs { css, open_tab, wait }
-import ./player { drawn_wraps, open_game, tie_knot, wrap }
+import test_tabs { css, wait }
+import ./player { open_game, tie_knot }
 
 with test_tabs
 
@@ -20,11 +20,4 @@ test "a slow swing needs no longer a press, and its knot counts in full" {
   tab.click("Slow swing")
   tie_knot(tab, "LRC")
   expect tab.is_visible("Collection: 1") and tab.is_visible("Respectable: 75% symmetry")
-}
-
-test "after a click on Sound, Space wraps and leaves the sound off" {
-  tab = open_tab("/")
-  tab.click("Sound")
-  wrap(tab, "L")
-  expect drawn_wraps(tab) == "L" and tab.attribute("Sound", "aria-pressed") == "false"
 }

@@ -179,3 +179,9 @@ pub fn reach_the_host(tab: BrowserTab, occasion: Occasion = :interview) {
     next_try(tab)
   }
 }
+
+pub fn mood(tab: BrowserTab) -> Text? { tab.attribute(css(".sleeper"), "data-mood") }
+
+pub fn is_untouched(tab: BrowserTab) -> Bool {
+  drawn_wraps(tab) == "" and tab.is_visible("Stirs: 0 of 3")
+}

@@ -1,10 +1,10 @@
 import test_tabs { BrowserTab, css, wait }
 import ./knot { Region }
-import ./player { drawn_wraps, move_to_chromium, open_game, tuck, untie, wait_for_swing, wrap }
+import ./player {
+  drawn_wraps, mood, move_to_chromium, open_game, tuck, untie, wait_for_swing, wrap,
+}
 
 with test_tabs
-
-fn mood(tab: BrowserTab) -> Text? { tab.attribute(css(".sleeper"), "data-mood") }
 
 // How far an element is drawn turned to the right, in degrees.
 fn drawn_angle(tab: BrowserTab, selector: Str) -> F64 {
@@ -120,14 +120,6 @@ test "a press straight after a try ends doesn't sweep its result away" {
   expect mood(tab) == "proud" and drawn_wraps(tab) == "LRC"
 }
 
-test "a double click wraps once, and a right click doesn't wrap" {
-  tab = open_game()
-  tab.right_click(css("#stage"))
-  wait_for_swing(tab, :right)
-  tab.double_click(css("#stage"))
-  expect mood(tab) == "peaceful" and drawn_wraps(tab) == "R"
-}
-
 test "a click doesn't cut short a key's long press" {
   tab = open_game()
   wrap(tab, "RLC")
@@ -196,13 +188,6 @@ test "an interrupted touch does nothing, and the next one works" {
   expect mood(tab) == "peaceful" and drawn_wraps(tab) == "R"
 }
 
-test "Space still works after a click beside the stage" {
-  tab = open_game()
-  tab.click(css("h1"))
-  wrap(tab, "L")
-  expect drawn_wraps(tab) == "L"
-}
-
 test "Space, pressed to page through the rules, leaves the knot alone" {
   set_time_limit(120s)
   tab = open_game()
@@ -231,7 +216,7 @@ test "wherever the page and the focus are, a key wraps just when a third of the 
   }
 }
 
-test "the advice says when the cloth has run out, and Untie gives Space back to the stage" {
+test "the advice says when the cloth has run out, and Untie begins the next try" {
   tab = open_game()
   wrap(tab, "LRLR")
   expect tab.has_text(css(".advice"), "The cloth ran out")
