@@ -126,6 +126,12 @@ pub fn attend(tab: BrowserTab, occasion: Occasion = :interview) {
   wait(500ms)
 }
 
+pub fn at_the_interview() -> BrowserTab {
+  tab = open_game_with(clerks_knots)
+  attend(tab)
+  tab
+}
+
 pub fn leave(tab: BrowserTab) {
   tab.click("Leave")
   wait(200ms)

@@ -156,3 +156,26 @@ test "the player is told of a save that can't be read, until it has been set asi
   tie_knot(tab, "LRC")
   expect not tab.has_text(css("main"), "couldn't be read")
 }
+
+test "a tuck that slips collects nothing" {
+  tab = open_game()
+  tie_knot(tab, "LRL")
+  expect tab.count(css(".knot-card")) == 0 and tab.stored_keys(:local) == ["sound"]
+}
+
+test "a damaged save doesn't stop the game" {
+  tab = open_game()
+  tab.store(:local, "collection", `{"knots":[{"wraps":["left","left"]}]}`)
+  tab.reload()
+  tie_knot(tab, "LRC")
+  expect tab.is_visible("New discovery!")
+}
+
+test "with the storage full, a knot is still known until the page is closed" {
+  tab = open_game()
+  tab.set_storage_full(true)
+  tie_knot(tab, "LRC")
+  tab.press("space")
+  tie_knot(tab, "LRC")
+  expect tab.is_visible("Already collected")
+}
