@@ -1,11 +1,96 @@
 # The Ambitious Necktie
 
-A one-button game. A necktie dreams of promotion, and practices on its sleeping owner.
+This is a one-button game for a web browser. You play a necktie that dreams of promotion, and practices its knots on its sleeping owner. There are 254 knots to collect, of which 14 are real classics such as the Windsor. They win you six occasions, from a job interview to a coronation, and you can then attend each one for a medal.
 
-- **Press** (click, tap, Space or Enter) to wrap the tie where its end is swinging.
-- **Hold** until the ring closes, to try the tuck.
-- Each finished knot is drawn, named and rated. There are 254, of which 14 are real classics such as the Windsor. Choose a missing one in the collection to be guided through it.
-- Meet an occasion's dress code, and you're promoted to a longer and finer cloth. There are six, from a job interview to a coronation.
+## Tie your first knot
+
+You need Stet, and Node 22.15 or later. Run this in the project's folder, and open http://127.0.0.1:8080.
+
+    stet run --watch
+
+The tie's end swings across three regions, and the one that it's in lights up. A short press wraps it there. You can press with Space or Enter, or click or tap the picture, which is called the stage.
+
+1. Press when "Left" is lit. The line under the stage says "To finish, wrap right and then center."
+2. Press when "Right" is lit. It says "Wrap the center, and a tuck will hold."
+3. Press when "Center" is lit. It says "Now press and hold until the ring closes, to tuck."
+4. Hold until the ring closes. It says "It holds! Press to go on."
+
+A card now shows "New discovery!", "The Oriental" and "Respectable: 75% symmetry", and the top of the page says "Collection: 1".
+
+If you go wrong, "Untie" starts another try. "Slow swing" halves the speed at no cost, and "Guide me" leads you through a knot that you lack.
+
+## Rules that must always hold
+
+The first three are from the brief, SPEC.md, and hold both in practice and on an evening out. These are proved:
+
+- The same region is never wrapped twice in a row, and a tuck holds only after a wrap to each side and then the center.
+- Identical wrap sequences count as one discovery.
+- The knot and the tail together keep the tie's length.
+- Every request that a guest makes can be met, with that evening's tie, by a knot that hasn't pleased anyone that evening.
+- Only the last guest asks for a knot by name, and a guest who does is pleased by no other.
+- A medal is earned only by pleasing every guest in time.
+
+These are only tested:
+
+- A medal is never lost or lowered, and a crash costs no knot or medal. Part of this is proved, as "Saves" says below.
+- Every collection that the game has saved still opens, with the same knots and rank.
+- Neither a reload nor a hasty press costs a promotion's story, and one that's been accepted isn't announced again.
+- The second half of a double click never wraps the tie, stirs the owner or changes what the next Space does.
+- In a window of at least 360 by 600 px, or 660 by 340, only the player's own scrolling or a dialog hides an evening's request or clock.
+
+## What is proved, and what is only tested
+
+A rule that's proved holds for every sequence of wraps and presses. A rule that's only tested holds in the cases that the tests try. Each list of rules says which it is, and these commands check them all:
+
+    stet prove --thorough
+    stet test --thorough --scripts
+
+The proofs cover the game's logic, but not what feeds it or shows it. So these are only tested, even where a proved rule relies on them:
+
+- Keys, clicks and touches become presses, and presses and frames are timed correctly.
+- The page shows the right drawings, figures, words and buttons, and plays the right notes.
+- What's saved reaches the browser's storage, and comes back from it.
+- The game's own numbers are right, such as the tables below, each classic's letters and the symmetry that each star takes.
+
+The proofs about saving, sound and frames rely on Stet's experimental model of a page. Those about symmetry, occasions, requests, evenings and advice assume that the code doesn't crash or hang. Working out a wrap or a tuck is proved to do neither.
+
+## The other rules
+
+### Knots and tries
+
+These are proved:
+
+- A tuck holds exactly when the last three wraps are one side, the other side and the center. So left, center, right, center slips.
+- Wraps go over and under in turn, beginning with over in any region. The first uses 6 cm, and each uses 2 cm more than the last.
+- Any wrap but a repeat is taken if it leaves 20 cm of tail, and one that's refused changes nothing in the tie. Each tie has room for just the wraps that its occasion promises, and the count of wraps left is exact.
+- The end aims left or right just when it's more than 20° to that side. It stays still during a press, and for a rest of 0.4 s after each move.
+- A short press tries a wrap where the end is aimed, unless it's canceled or begins in a rest. One that lasts 0.55 s tries the tuck once, and no frame counts time from before it began. The time that's added as it's let go is only tested.
+- A repeat or a slipped tuck stirs the owner, and nothing else does. A try ends just when a tuck holds, at the third stir, or when the cloth runs out and no tuck would hold.
+- Symmetry is the cloth on the lighter side as a percentage of that on the heavier, rounded down.
+- The finish that's found for a practice try works, and none is shorter. For a guest's number of wraps, with three or fewer to go, one is found just when there is one. Turning that into advice is only tested.
+- No tune begins while the sound is off.
+
+These are only tested:
+
+- Left and right are the player's, so a mirror image is another discovery. Each knot has a name of its own.
+- Every try that the player starts opens with a rest. The first after the page opens has none.
+- Under ten frames a second, the swing, the rest and the ring slow down. A press of 0.55 s still tries the tuck, at the latest when it's let go.
+- "Guide me" unties a knot in progress without asking.
+
+### Clicks and keys
+
+These are only tested:
+
+- The stage ignores the pointer for 0.4 s after a click anywhere else. Of two clicks on it within 0.4 s, the second does nothing unless it's held for a tuck. A third is an ordinary press.
+- After a click or a tap anywhere, Space and Enter work the tie, unless a dialog is open.
+- A click on "Slow swing", "Sound" or "Stop guiding" brings the stage back into view, as starting a try does. No other click scrolls the page to move the focus.
+- A control that's reached by the keyboard keeps its keys, even after a dialog that's opened and closed by the keyboard.
+- Space and Enter are left to the browser if they go down with Ctrl, Alt or Meta, or once two thirds of the stage have been scrolled away. A press that has begun ends when its key comes up, whatever is held by then.
+- For an announcement's first second on screen, its button is dimmed and only Escape closes it. A press that begins in that second doesn't count, however long it's held.
+
+### Promotions
+
+Meeting an occasion's dress code wins it, and promotes you to a longer tie.
 
 | Occasion | Tie | Knots to collect | Classic to tie | Symmetry to reach |
 |-|-|-|-|-|
@@ -16,17 +101,21 @@ A one-button game. A necktie dreams of promotion, and practices on its sleeping 
 | State banquet | 140 cm | 18 | Windsor | 92% with 8 wraps |
 | Coronation | 160 cm | 22 | Balthus | 100% with 9 wraps |
 
-The browser keeps the collection and the medals. "Slow swing" halves the speed, at no cost.
+These are proved:
 
-It's HTML and SVG, written in Stet, whose pages are experimental. It has only been tried in Chromium, and you need to see the swing to play. With forced colors, as in a high contrast theme, a guide's wraps look like finished ones, and the tape disappears.
+- A dress code is met just when all three demands are, and "Your best" is the highest symmetry with that number of wraps.
+- Occasions are won in order, and a discovery never takes one away. The tie dreams of the first that isn't won, or else of the last.
+- The promotion that's due is the latest that has been won, unless it has been accepted.
 
-    stet run --watch                 # serves it, with Node 22.15 or later
-    stet prove --thorough
-    stet test --thorough --scripts
+These are only tested:
 
-## Evenings out
+- Each dress code can be met with its own tie.
+- A promotion is announced as the page opens, with no fanfare, and as a practice try starts, until it's accepted in any tab. Accepting it accepts all the earlier ones.
+- A practice try that hasn't begun takes a longer tie as soon as another tab earns it. The announcement waits for the next try.
 
-You can attend any occasion that you've won, as often as you like, in that occasion's own tie.
+### Evenings out
+
+You can attend an occasion that you've won, as often as you like. Its guests come one at a time, and each asks for a knot.
 
 | Occasion | Guests | Clock | Wraps asked for | Wishes in a request |
 |-|-|-|-|-|
@@ -37,145 +126,72 @@ You can attend any occasion that you've won, as often as you like, in that occas
 | State banquet | 7 | 5:00 | 7 or 8 | 2 |
 | Coronation | 8 | 6:00 | 8 or 9 | 2 |
 
-- **Guests** come one at a time, and each but the last has a request drawn at random, as in the table. A wish is for the region to begin in, the exact number of center wraps, the side with more cloth, or at least three or four stars.
-- **The host** is the last guest, and asks for the classic in the occasion's dress code, by its name and its number of wraps. Offered any other knot, the host spells out its letters, which then stay with the request. If the classic has already pleased someone that evening, the host says so, and makes a random request instead.
-- **A knot pleases** if it meets the whole request and hasn't pleased anyone that evening. Otherwise the guest says all that's wrong, and waits. It's collected either way.
-- **The clock** runs throughout each try, and stops between tries and while the tab is hidden. "Slow swing" halves its speed. A tuck counts only if its ring closes with time left.
-- **The line under the stage** advises finishing or tucking only at the number of wraps that's asked for, and Untie once no knot of that number can be made. It gives no help with wishes or the classic.
-- **The window** can be as small as 360 by 600 px, or 660 by 340. In any that's at least one of those, an evening shows the swing, Untie, the clock, the whole request, the guest's reply, the stirs and each side's cloth together, with no scrolling.
-- **Stirs** last all evening, and there's no "Guide me". A promotion's announcement and its tie wait until the evening is over.
-- **Pleasing the last guest** earns gold with half the time left and no stir, or else silver with a quarter left, or else bronze. The third stir, the clock or "Leave" ends the evening with no medal, and a reload drops it.
-- **Each occasion's best medal** is saved as it's earned. Six golds earn a closing story.
+A wish is for the region to begin in, the exact number of center wraps, the side with more cloth, or at least three or four stars. The last guest is the host.
 
-These must always hold:
+These are proved:
 
-- Every request can be met, with that evening's tie, by a knot that hasn't pleased anyone that evening.
-- In a window of those sizes, only the player's own scrolling or a dialog hides the request or the clock.
-- A medal is earned only by pleasing every guest in time, and is never lost or lowered.
-- The rules of wrapping, tucking, length and discovery hold during an evening too.
-- A guest who asks for a classic is pleased by no other knot.
-- Only the last guest asks for a knot by name.
+- An occasion can be attended just when it and all before it are won.
+- Every try uses the occasion's own tie. No stir or time is given back, and no time is taken between tries.
+- Every guest but the host makes a random request, as in the table. So does a host whose classic has already pleased someone.
+- A knot pleases just when it meets the whole request and hasn't pleased anyone that evening. Otherwise just its faults are found, and the request stays.
+- The classic's letters are given just when its host is offered another knot, and then stay.
+- No knot is tucked once the clock has run out, and no move counts after the evening has ended.
+- Pleasing the last guest earns gold with half the time left and no stir, or else silver with a quarter left, or else bronze. The third stir, the clock or leaving ends the evening with no medal.
 
-## The rules
+These are only tested:
 
-The rules in the tables below are proved, for every sequence of wraps and presses. The proofs don't reach the following, which are only tested:
+- An occasion's guests always come in the same order, with the same lines. Each says all that's wrong with a knot, which is collected anyway.
+- The host asks for the dress code's classic by its name and number of wraps, or else says that it's been worn.
+- A random request is drawn from a knot that hasn't pleased and isn't that classic, and two wishes differ in kind. The game never runs out of requests, and a player who never hesitates can earn every gold.
+- The clock keeps real time during a try, however slow the frames are, and even while the book or the rules are read. It stops in a hidden tab, and "Slow swing" halves its speed. A tuck counts only if its ring closes with time left.
+- The clock shows whole seconds, rounded up, and is red from 0:15. A medal's announcement gives tenths, rounded down.
+- The line under the stage counts the wraps until three are left, and then advises the finish. It advises Untie once no knot of that size can be made, and gives no help with wishes. The book still shows a collected classic's letters.
+- Untie goes on to the next guest once this one is pleased. "Leave" doesn't ask first.
+- A medal is announced when the player goes on, by a press, Untie or Leave. Any other end is announced at once. Neither is shown again after a reload.
+- Guides, promotions and their ties, other evenings and the closing story all wait until the evening is over. A guide that was begun comes back then, unless its knot was tied there.
+- The sixth gold's announcement is followed by a closing story. It's then kept with the evenings, and reading it again leaves a knot in progress alone.
 
-- **Input and time:** turning keys, clicks and touches into presses, telling a double click, where a click leaves the focus, noticing an interruption, and measuring how long a press or a frame lasts.
-- **What the page shows:** its drawings, figures, words and buttons.
-- **Saving:** that each knot, medal and accepted promotion reaches the browser's storage, and comes back from it.
-- **The game's own numbers:** the ties' lengths, the dress codes, the clocks, each classic's letters, and the symmetry that each star takes.
+### An evening in a small window
 
-The last column has anything else about a rule that's only tested.
+These are only tested, in Chromium with its usual size of text:
 
-### Wraps and presses
+- From 360 by 600 px, or 660 by 340, the swing, Untie, the clock, the request, the reply, the stirs and each side's cloth all show without scrolling.
+- Under 860 px wide or 600 px high, the stage shrinks, and the title, links and options go below the cards. Under 860 px wide or 800 px high, the guest's card also shows the wraps so far, the stirs and each side's cloth.
+- In any window, a warning of a damaged save goes below the cards, and the notice of a failed save goes to the top left corner.
 
-| Proved | Where | Only tested |
-|-|-|-|
-| The same region is never wrapped twice in a row. Any other wrap is taken if it leaves 20 cm of tail, and one that's refused leaves the tie as it was. | tie.stet | |
-| A tuck holds exactly when the last three wraps are one side, the other side and the center. | knot.stet, tie.stet | |
-| Wraps go over and under in turn, beginning with over. The first uses 6 cm, and each uses 2 cm more than the last. | knot.stet | |
-| The knot and the tail together keep the tie's length. Each occasion's tie has room for just the wraps that it promises, and the count of wraps left is exact. | tie.stet, attempt.stet | |
-| The end aims left or right just when it's more than 20° to that side. Otherwise it aims at the center. | swing.stet, attempt.stet | The swing's path and speed. |
-| A short press wraps the region that it was aimed at, unless that's a repeat or there's no cloth. The end stays still during a press, and for the 0.4 s rest after a move. | attempt.stet | |
-| A press that lasts 0.55 s tries the tuck once. That gives the knot that was wrapped if it can hold, and otherwise slips. | attempt.stet | |
-| No frame adds more time to a press than has passed since the press began. | game.stet | The time that's added as it's let go. |
-| A canceled press does nothing. Nor does a short one that begins in a rest, whether that follows a move or opens a try. | attempt.stet | Which tries open with a rest. |
-| A repeat or a slipped tuck adds one stir, and nothing else in a try changes the count. | attempt.stet | |
-| A try ends just when a tuck holds, at the third stir, or when the cloth runs out and no tuck would hold. No wrap or tuck follows. | attempt.stet | Starting the next try. |
-| Working out a wrap or a tuck never crashes or hangs. | attempt.stet | That the rest of the game doesn't. |
-| No tune begins while the sound is off. | sound.stet, app.stet | |
+### Saves
 
-### The collection and promotions
+These are proved:
 
-| Proved | Where | Only tested |
-|-|-|-|
-| Identical wrap sequences are one discovery. Any other is added, and adding loses none. Joining two collections gives just the knots of both. | collection.stet | |
-| The page records a knot only once a tuck has made it, and no such knot is too long to be read back from a save. | app.stet, attempt.stet | That nothing else writes to the save, except to put lost knots back. |
-| Symmetry is the cloth wrapped on the lighter side as a percentage of that on the heavier, rounded down. | knot.stet | |
-| A dress code is met just when all its demands are: enough knots, the classic, and enough symmetry with the given number of wraps. "Your best" is the highest with that number. | career.stet | Recognizing the classic by its letters. |
-| Occasions are won in order, and a discovery never takes one away. The tie dreams of the first that isn't won, or else of the last. | career.stet | Ranks. |
-| The promotion that's due is the latest that has been won, unless it has been accepted. | career.stet | Announcing it. |
+- The page records a knot only once a tuck has made it, and no such knot is too long to be read back. Adding a knot or joining two collections loses none.
+- Each occasion keeps its better medal. What an evening saves has its medal or a better one, and lowers none that the page shows. Which medal counts as better is only tested.
 
-### Evenings
+These are only tested:
 
-| Proved | Where | Only tested |
-|-|-|-|
-| An occasion can be attended just when it and all before it are won. | career.stet | That "Attend" goes by this. |
-| Every try uses the occasion's own tie, with the same rules for repeats, tucks and length. No stir or time is given back, and no time is taken between tries. | evening.stet | That presses work as they do in practice, and that the clock runs during a try. |
-| A random request asks for the tie's most wraps or one fewer, with one wish, or two from the opera on. | request.stet, evening.stet | That two wishes differ in kind, and which requests come up. |
-| A waiting guest's request is met by some knot that fits the evening's tie and hasn't pleased anyone. | request.stet, evening.stet | That the game never runs out of requests. |
-| Only the last guest can ask for a knot by name, and a guest who does is pleased by no other. Every earlier guest makes a random request, and so does a host whose classic has already pleased. | request.stet, evening.stet | That any other host does ask for the dress code's classic, and that no earlier guest needs it. |
-| The classic's letters are hidden as an evening begins. They're given just when its host is offered another knot, and then stay. | evening.stet | |
-| A tucked knot pleases just when it meets the whole request and hasn't pleased before. Otherwise the request stays. | request.stet, evening.stet | |
-| Checking a knot against a request finds all that's wrong with it, and nothing else. | request.stet | That the guest's complaints are the ones that were found. |
-| With three wraps or fewer to go, the advice finds a way to finish at the number that's asked for, whenever there is one. It never finds one that wouldn't work. | advice.stet | Counting the wraps to go, and all other advice. |
-| No knot is tucked once the clock has run out, and no wrap or tuck counts after an evening has ended. | evening.stet | Which came first, if the ring closes in the clock's last frame. |
-| A medal is earned just when every guest has been pleased, each by a different knot, with time left and under three stirs. Gold needs half the time left and no stir, and silver a quarter left. | evening.stet, medal.stet | |
-| Each occasion keeps its better medal. What an evening saves has its medal or a better one, and lowers none that the page shows. | medal.stet, cabinet.stet | Which medal counts as better: gold, then silver, then bronze, then none. |
+- Each knot, medal and accepted promotion is saved at once. A reload drops only the knot in progress and any evening.
+- The collection and the medals each have a spare, from which whatever their save loses is put back. After a crash, the spares and the accepted promotions come back a moment after the page opens.
+- A save is damaged if it's garbled, lists a knot twice, or has one that breaks a rule or has over nine wraps. With no spare it then starts empty, and the player is told. Its next write sets the old text aside, under `collection.unread` or `medals.unread`.
+- If the storage is full or refused, the player is told. What it refused stays until the page is closed, and is saved with the next tuck once there's room.
+- A collection that was saved with no count of accepted promotions announces nothing that it had already won.
+- To start afresh, clear all of the site's data, and reload if the game is open. Clearing only part of it keeps the progress.
 
-The proofs in app.stet, cabinet.stet, game.stet and sound.stet rely on Stet's experimental model of a page. Those about symmetry, occasions, requests and evenings assume that the code doesn't crash or hang.
+## Limits
 
-### Also only tested
-
-- Each dress code can be met with its own tie.
-- Gold can be earned at every occasion, by a player who never hesitates.
-- Holding back guides and promotions during an evening, its announcements, and the closing story.
-- That an evening fits the window, in Chromium with its usual size of text.
-- There are 254 knots, and each has a name of its own.
-- Saving the collection and the medals, with two tabs, a damaged save, full storage or a killed browser. For the last, the tests undo the writes that a kill can undo.
-- Starting afresh. test/clearing.py has Chromium clear the site's data under an open game.
-- The book's fullest page adds little to the cost of a frame. test/swing_speed.py times that in Chromium. After `stet build`, `SITE=site/tmp/site test/swing_speed.py --rates` gives the frame rates with the processor slowed six times.
-
-A save is checked at run time, whenever it's read. If it's garbled, lists a knot twice, or has one with a repeat, an ending that would slip or more than nine wraps, the collection comes from the spare. If there's none, it starts empty and the player is told. The next save sets the damaged text aside, under the storage key `collection.unread`. Medals are saved apart from the collection, and are treated in the same way, with a spare of their own.
-
-The tests run the code for sound, but nobody has listened to it. The test browsers draw a frame at every step, so a press that begins between two frames is tested without a page.
-
-## Where the brief was silent
-
-- The two sides must come straight before the center, as in a real knot, so left, center, right, center slips.
-- A knot may begin in any region, and always begins over. Left and right are the player's, and a mirror image is another discovery.
-- Symmetry is the cloth on the lighter side over that on the heavier, rounded down. Wraps take 6, 8, 10 cm and so on, which makes 100% a small puzzle.
-- The swing stops while a press lasts, and for 0.4 s after each move. A short press in that rest is ignored, so a double click isn't a repeat.
-- A try that the player starts, by going on, Untie, "Guide me", accepting a promotion, or beginning or ending an evening, opens with the same rest. The first try after the page opens has none.
-- "Guide me" unties a knot in progress without asking.
-- The second half of a double click never wraps the tie, stirs the owner or changes what the next Space does. The stage ignores the pointer for 0.4 s after a click anywhere else. Of two clicks on the stage itself within 0.4 s, the second does nothing unless it's held for a tuck. A third in the same run is an ordinary press.
-- Under ten frames a second, the swing, the rest and the ring slow down. A press of 0.55 s still tries the tuck, at the latest when it's let go.
-- Space and Enter are left to the browser once two thirds of the stage have been scrolled away.
-- After a click or a tap anywhere, Space and Enter work the tie, so long as no dialog is open. The click leaves the focus on the stage or nowhere. "Slow swing", "Sound" and "Stop guiding" bring the stage back into view, as starting a try does. No other click scrolls the page to move the focus. A control that's reached by the keyboard keeps its keys, and gets them back after a dialog that's opened and closed by the keyboard.
-- Space or Enter that goes down with Ctrl, Alt or Meta held is left to the browser, and neither presses nor accepts a promotion. A press that has begun ends when its key comes up, whatever is held by then.
-- A reload keeps the collection, and drops the knot in progress.
-- Each tuck also saves a spare of the collection, which outlasts a crash, and knots that the save loses are put back from it.
-- To start afresh, clear all of the site's data, and reload if the game is open. The new game has no knots, medals or accepted promotions.
-- An open page can't tell a clearing from the loss of its local storage. So it goes on showing the old game, and a tuck before the reload saves that again. It drops the old game if another tab saves a new one first.
-- Clearing only part of the site's data keeps the progress, since that looks like a crash or a lost save. So may a clearing while another tab is frozen or has a save that failed, once a new game is saved. Closing the game's other tabs first avoids that.
-- A damaged save with no spare isn't rescued knot by knot. One bad knot empties the collection.
-- If the storage is full or refused, the player is told. The knots stay until the page is closed, and are saved with the next tuck once there's room.
-- A promotion is announced when the page opens and when the player starts a practice try, until it's accepted in any tab. If several are waiting, the latest is announced, and accepting it accepts them all. There's no fanfare as the page opens, since a browser allows no sound then.
-- For a promotion's first second on screen, its button is dimmed and only Escape accepts it. A press that begins in that second doesn't count, however long it's held.
-- The count of accepted promotions is saved at each tuck and acceptance, and outlasts a crash. It comes back a moment after the page opens, so a promotion that was accepted just before the crash can flash up until then.
-- A collection that was saved without that count announces nothing that it had already won.
-- If the storage refuses an acceptance, it holds until the page is closed, and is saved with the next tuck.
-- A practice try that hasn't begun takes the longer tie as soon as it's earned in another tab. The announcement waits for the next try.
-- An evening's clock keeps real time. So under ten frames a second, when the swing slows down, the clock doesn't. It also runs while the book or the rules are being read.
-- The clock shows whole seconds, rounded up. A medal's announcement gives the time left in tenths, rounded down.
-- Each occasion has its own guests, who come in the same order with the same lines. A request is drawn by choosing a knot that hasn't pleased and isn't the host's classic, and then wishes that it meets. Two wishes are of different kinds. So nobody at the interview asks for four wraps that begin on the left, which only the Four-in-Hand could give.
-- During an evening in a window under 860 px wide or 600 px high, the stage shrinks to fit, and the title, links and options go below it and the cards. Under 860 px wide or 800 px high, the guest's card also shows the wraps so far, the stirs and each side's cloth.
-- During an evening, a warning of a damaged save goes below the stage and the cards, and the notice of a failed save goes to the window's top left corner.
-- A host who refuses a knot also gives its other faults, as any guest does. The book still shows every collected knot's letters, the classic's among them.
-- During an evening, the line under the stage counts the wraps until three are left to go, and then advises the finish.
-- A medal is announced when the player goes on from the last knot, by a press, Untie or Leave. Any other end is announced at once. Each announcement has a promotion's first second, but isn't shown again after a reload.
-- Untie after a guest is pleased goes on to the next guest. "Leave" doesn't ask first.
-- No other evening can be attended, and the closing story can't be read, until an evening is over.
-- A guide that was begun before an evening comes back after it, unless its knot was tied there.
-- The closing story follows the announcement of the sixth gold, and is then kept with the evenings. Reading it again leaves a knot in progress alone.
-- A medal that the storage refuses stays until the page is closed, and is saved with the next tuck. After a crash, medals come back a moment after the page opens.
+- The game has only been tried in Chromium, and nobody has listened to its sound. You need to see the swing to play.
+- With forced colors, a guide's wraps look like finished ones, and the tape disappears.
+- A promotion that was accepted just before a crash can flash up as the page opens.
+- An open page can't tell a clearing from the loss of its local storage. It shows the old game until the reload, or until another tab saves a new one, and a tuck before then saves it again.
+- A tab that's frozen, or whose save has failed, may bring the old game back after a clearing. Closing the other tabs first avoids that.
 
 ## The code
 
-It's in site/src, with each file's tests and styles beside it.
+The page is HTML and SVG, written in Stet. It's in site/src, with each file's tests and styles beside it.
 
-- **Rules,** with no vars or views: knot, tie, swing, attempt, catalog, collection, career, request, evening, medal, cast, wording and advice.
-- **State:** game, clicks, progress, cabinet, site_data, options and sound.
-- **Views:** app, stage, workbench, invitation, guest_card, evenings, announcement, promotion, farewell, closing_story, knot_card, book and house_rules. The SVG scenes are in pictures/.
+- **The rules** have no vars or views. They're knot, tie, swing, attempt, play, catalog, collection, career, request, evening, medal, cast, wording and advice.
+- **The try that's under way** is in game. It's changed by presses, frames and commands, which use grip, clock, clicks and keys. What follows from it is in moves, guide, news and sound.
+- **What's saved** is in progress, cabinet, acceptances and options. The first two share safekeeping and site_data, and saving says when they're written.
+- **The views** are app, stage, workbench, invitation, guest_card, evenings, announcement, promotion, farewell, closing_story, knot_card, book and house_rules. The scenes are in pictures/, and app.css fits the stage and its cards to the window.
 
-It uses Stet's look, icons, dialog and tabs. It leaves out shortcuts, which hears a key go down but not come up, and so can't tell a long press. It also leaves out toasts, since the news belongs on the stage where the player is looking, and tooltips, since every control has a label that shows.
+The page's tests play through player.tests, and imitate a killed browser by undoing its writes. The scripts in test/ use the built page in Chromium. They check a real clearing, the pitch of the notes, and that the book's fullest page adds little to the cost of a frame. After `stet build`, `SITE=site/tmp/site test/swing_speed.py --rates` gives the frame rates with the processor slowed six times.
+
+The page uses Stet's look, icons, dialog and tabs. It leaves out shortcuts, which doesn't hear a key come up and so can't tell a long press. It also leaves out toasts, since the news belongs on the stage, and tooltips, since every control has a label that shows.

@@ -1,8 +1,26 @@
 import test_tabs { css, wait }
 import ./helpers { codes_up_to }
-import ./player { attend, clerks_knots, open_game_with, wrap }
+import ./player { attend, clerks_knots, open_game, open_game_with, tuck, wrap }
 
 with test_tabs
+
+test "a first knot goes as README.md shows" {
+  tab = open_game()
+  for (code, advice) in [
+    ("L", "To finish, wrap right and then center."),
+    ("R", "Wrap the center, and a tuck will hold."),
+    ("C", "Now press and hold until the ring closes, to tuck."),
+  ] {
+    wrap(tab, code)
+    expect tab.texts(css(".advice")) == [advice]
+  }
+
+  tuck(tab)
+  expect tab.texts(css(".advice")) == ["It holds! Press to go on."]
+  expect tab.texts(css(".result :is(.eyebrow, h3, .verdict)"))
+    == ["New discovery!", "The Oriental", "Respectable: 75% symmetry"]
+  expect tab.is_visible("Collection: 1")
+}
 
 test "a finger can win a promotion on a phone, with the sound on" {
   set_time_limit(120s)
