@@ -65,7 +65,7 @@ These are proved:
 - Any wrap but a repeat is taken if it leaves 20 cm of tail, and one that's refused changes nothing in the tie. Each tie has room for just the wraps that its occasion promises, and the count of wraps left is exact.
 - The end aims left or right just when it's more than 20° to that side. It stays still during a press, and for a rest of 0.4 s after each move.
 - A short press tries a wrap where the end is aimed, unless it's canceled or begins in a rest. One that lasts 0.55 s tries the tuck once, and no frame counts time from before it began. The time that's added as it's let go is only tested.
-- A repeat or a slipped tuck stirs the owner, and nothing else does. A try ends just when a tuck holds, at the third stir, or when the cloth runs out and no tuck would hold.
+- A repeat or a slipped tuck stirs the owner, and nothing else does. A try ends just when a tuck holds, at the third stir, or when the cloth runs out and no tuck would hold. No move follows.
 - Symmetry is the cloth on the lighter side as a percentage of that on the heavier, rounded down.
 - The finish that's found for a practice try works, and none is shorter. For a guest's number of wraps, with three or fewer to go, one is found just when there is one. Turning that into advice is only tested.
 - No tune begins while the sound is off.
@@ -85,7 +85,7 @@ These are only tested:
 - After a click or a tap anywhere, Space and Enter work the tie, unless a dialog is open.
 - A click on "Slow swing", "Sound" or "Stop guiding" brings the stage back into view, as starting a try does. No other click scrolls the page to move the focus.
 - A control that's reached by the keyboard keeps its keys, even after a dialog that's opened and closed by the keyboard.
-- Space and Enter are left to the browser if they go down with Ctrl, Alt or Meta, or once two thirds of the stage have been scrolled away. A press that has begun ends when its key comes up, whatever is held by then.
+- Space and Enter are left to the browser once two thirds of the stage have been scrolled away. If they go down with Ctrl, Alt or Meta, they neither press nor close an announcement. A press that has begun ends when its key comes up, whatever is held by then.
 - For an announcement's first second on screen, its button is dimmed and only Escape closes it. A press that begins in that second doesn't count, however long it's held.
 
 ### Promotions
@@ -131,7 +131,7 @@ A wish is for the region to begin in, the exact number of center wraps, the side
 These are proved:
 
 - An occasion can be attended just when it and all before it are won.
-- Every try uses the occasion's own tie. No stir or time is given back, and no time is taken between tries.
+- Every try uses the occasion's own tie, and stirs last all evening. No time is given back, or taken between tries.
 - Every guest but the host makes a random request, as in the table. So does a host whose classic has already pleased someone.
 - A knot pleases just when it meets the whole request and hasn't pleased anyone that evening. Otherwise just its faults are found, and the request stays.
 - The classic's letters are given just when its host is offered another knot, and then stay.
@@ -170,7 +170,7 @@ These are only tested:
 
 - Each knot, medal and accepted promotion is saved at once. A reload drops only the knot in progress and any evening.
 - The collection and the medals each have a spare, from which whatever their save loses is put back. After a crash, the spares and the accepted promotions come back a moment after the page opens.
-- A save is damaged if it's garbled, lists a knot twice, or has one that breaks a rule or has over nine wraps. With no spare it then starts empty, and the player is told. Its next write sets the old text aside, under `collection.unread` or `medals.unread`.
+- A save is damaged if it's garbled, lists a knot twice, or has one that breaks a rule or has over nine wraps. With no spare it then starts empty, even for one bad knot, and the player is told. Its next write sets the old text aside, under `collection.unread` or `medals.unread`.
 - If the storage is full or refused, the player is told. What it refused stays until the page is closed, and is saved with the next tuck once there's room.
 - A collection that was saved with no count of accepted promotions announces nothing that it had already won.
 - To start afresh, clear all of the site's data, and reload if the game is open. Clearing only part of it keeps the progress.
