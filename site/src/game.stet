@@ -22,7 +22,12 @@ pub live has_try_begun = @attempt.last_move is not none or grip.held is not none
 
 pub fn press() { @play.press() }
 
-pub fn release() -> Move? { @play.release() }
+pub fn release() -> Move? {
+  // Only time that passes can make a tuck, which app.stet's claims on saving rely on.
+  claim result is not some(:tucked(_))
+
+  @play.release()
+}
 
 pub fn advance(seconds: F64, elapsed: F64) -> Move? {
   @play.advance(seconds, elapsed, options.pace)
